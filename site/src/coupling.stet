@@ -1,0 +1,73 @@
+// The rules of one coupling: which state it's in, and what force it passes.
+//
+// The physics is all in whole numbers, so that a run is exactly repeatable. Lengths are in
+// nanometers, masses in grams and times in milliseconds, which makes the unit of force a
+// micronewton.
+
+pub const millimeter = 1_000_000
+pub const newton = 1_000_000
+
+// A coupling parts if it's pulled harder than this.
+pub const strength = 6 * newton
+
+pub const max_play = 16
+
+// How far a coupling slides from one end of its free play to the other, in millimeters.
+pub type Play = Int where 0 <= it <= max_play
+
+pub type State = stretched | slack | bunched | parted
+
+pub data Coupling {
+  // How far it's drawn out from the middle of its free play. It's negative when it's pushed in.
+  extension: Int,
+  // How fast the extension is growing.
+  speed: Int = 0,
+  play: Play,
+  is_parted: Bool = false,
+}
+
+// How far a coupling can go each way from the middle before it bites.
+pub fn leeway(play: Play) -> Int { play * millimeter / 2 }
+
+pub fn Coupling.state(self) -> State {
+  // These four conditions never overlap, and leave nothing out.
+  claim (result == :parted) == @is_parted
+  claim (result == :stretched) == (not @is_parted and 2 * @extension > @play * millimeter)
+  claim (result == :bunched) == (not @is_parted and -2 * @extension > @play * millimeter)
+  claim (result == :slack) == (not @is_parted and is_within_play(self))
+
+  if @is_parted { return :parted }
+  if @extension > leeway(@play) { return :stretched }
+  if @extension < -leeway(@play) { return :bunched }
+  :slack
+}
+
+pub spec fn is_within_play(coupling: Coupling) -> Bool {
+  -coupling.play * millimeter <= 2 * coupling.extension <= coupling.play * millimeter
+}
+
+// The force that draws the two vehicles together. It's negative if it pushes them apart.
+pub fn Coupling.force(self) -> Int {
+  claim if is_within_play(self) or @is_parted { result == 0 }
+  claim if result > 0 { @state() == :stretched }
+  claim if result < 0 { @state() == :bunched }
+
+  // Past its free play, a coupling that's held still passes half a newton for each millimeter.
+  claim if @speed == 0 and @state() == :stretched { result == (@extension - leeway(@play)) / 2 }
+  claim if @speed == 0 and @state() == :bunched { result == (@extension + leeway(@play)) / 2 }
+
+  match @state() {
+    :stretched => max(0, spring(@extension - leeway(@play), @speed))
+    :bunched => min(0, spring(@extension + leeway(@play), @speed))
+    :slack | :parted => 0
+  }
+}
+
+// The damping is light, so that a bump can run the length of the train and come back.
+fn spring(travel: Int, speed: Int) -> Int { travel / 2 + speed / 8 }
+
+// Whether it will be parted a moment from now. A hard pull parts it, and like a knuckle coupler it
+// latches again when its halves are pushed together.
+pub fn Coupling.will_be_parted(self) -> Bool {
+  if @is_parted { @extension > 0 } else { @force() > strength }
+}
