@@ -1,0 +1,67 @@
+// The track is a strip of fixed length that rests on posts. Raising or lowering a post bends it.
+
+pub const post_count = 11
+
+// These are in millimeters, and lengths are measured along the rails.
+pub const span = 1000
+pub const length = (post_count - 1) * span
+pub const max_height = 1000
+pub const max_rise = 350
+
+pub type Height = Int where 0 <= it <= max_height
+pub type Post = Int where 0 <= it < post_count
+
+pub type Track { pub readonly heights: List<Height> }
+  claim @heights.size == post_count
+  claim every post in 1..post_count { is_gentle(@heights[post - 1], @heights[post]) }
+
+spec fn is_gentle(from: Int, to: Int) -> Bool { -max_rise <= to - from <= max_rise }
+
+pub fn Track.level() -> Track { Track { heights: List.filled(post_count, 0) } }
+
+// Bends a track to each height in turn, from the left.
+pub fn Track.through(heights: [Height]) -> Track {
+  require heights.size == post_count
+
+  var track = Track.level()
+  for post, height in heights { track.bend(post, height) }
+
+  track
+}
+
+// Moves one post. The others come along only as far as they must to keep the track from being too
+// steep.
+pub fn Track.bend(edit self, post: Post, height: Height) {
+  claim @heights[post] == height
+
+  @heights = List.filled_by(post_count, other => {
+    within(@heights[other], (other - post).abs() * max_rise, height)
+  })
+}
+
+fn within(height: Height, reach: Size, anchor: Height) -> Height {
+  height.clamp(anchor - reach, anchor + reach)
+}
+
+// How steeply the track climbs to the right, in millionths, at `along` millimeters from its left
+// end. Between two posts it follows a cubic curve.
+pub fn Track.grade(self, along: Int) -> Int {
+  require 0 <= along <= length
+
+  post = min(along / span, post_count - 2)
+  (done, left) = (along - post * span, (post + 1) * span - along)
+  between = 6 * @rise_after(post) * done * left
+  leaving = @tilt(post) * left * (left - 2 * done)
+  arriving = @tilt(post + 1) * done * (done - 2 * left)
+  (between + leaving + arriving) / span
+}
+
+fn Track.rise_after(self, post: Int) -> Int { @heights[post + 1] - @heights[post] }
+
+// The slope at a post, as the rise over one span. The track is level at its ends, on a summit and
+// in a dip. Elsewhere the harmonic mean keeps it from overshooting the next post.
+fn Track.tilt(self, post: Post) -> Int {
+  if post == 0 or post == post_count - 1 { return 0 }
+  (before, after) = (@rise_after(post - 1), @rise_after(post))
+  if before * after <= 0 { 0 } else { 2 * before * after / (before + after) }
+}
