@@ -1,0 +1,67 @@
+// One wagon, or the engine, and how it answers to the forces on it. The units are those of
+// coupling.stet, in which a speed of 1,000 is a millimeter a second.
+import ./coupling { millimeter, newton }
+import ./track { Track }
+
+pub const length = 72 * millimeter
+
+// The middle of a vehicle can go no further than these.
+pub const first_position = length / 2
+pub const last_position = track.length * millimeter - length / 2
+
+// A vehicle meets the spring of a buffer stop this far before the end.
+pub const buffer_travel = 40 * millimeter
+
+// This is about a twelfth of the Earth's gravity, so that the eye can follow a rolling train.
+const gravity = 800
+const rolling_resistance = 16
+
+pub table Cargo | label: Str | grams: Int {
+  empty         | "Empty"    | 80
+  timber        | "Timber"   | 120
+  oil           | "Oil"      | 160
+  coal          | "Coal"     | 200
+}
+
+pub type Body = engine | wagon(Cargo)
+
+pub fn Body.grams(self) -> Int {
+  match self {
+    :engine => 160
+    :wagon(cargo) => cargo.grams
+  }
+}
+
+pub type Position = Int where first_position <= it <= last_position
+
+// Speeds and forces are positive to the right.
+pub data Vehicle { body: Body, position: Position, speed: Int = 0 }
+
+// A hand or a motor, which tries to move a vehicle at `speed`, and has only so much strength.
+pub data Drive { vehicle: Int, speed: Int, strength: Size }
+
+// The force that a drive exerts on a vehicle that's going at `speed`.
+pub fn Drive.force(self, speed: Int) -> Int {
+  grip = 30
+  ((@speed - speed) * grip).clamp(-@strength, @strength)
+}
+
+// Its speed after a millisecond of `force`, with the slope, the buffer stops and friction.
+pub fn Vehicle.speed_after(self, force: Int, on: Track) -> Int {
+  downhill = -gravity * on.grade(@position / millimeter) / 1_000_000
+  speed = @speed + (force + @buffer_force()) / @body.grams() + downhill
+  speed - speed.clamp(-rolling_resistance, rolling_resistance)
+}
+
+// How far a buffer stop is pushed in by it. That's positive at the left end, and negative at the
+// right.
+pub fn Vehicle.buffer_squeeze(self) -> Int {
+  @position.clamp(first_position + buffer_travel, last_position - buffer_travel) - @position
+}
+
+// A buffer stop is soft and well damped, and never pulls.
+fn Vehicle.buffer_force(self) -> Int {
+  squeeze = @buffer_squeeze()
+  force = squeeze / 5 - 5 * @speed
+  if squeeze > 0 { max(force, 0) } else if squeeze < 0 { min(force, 0) } else { 0 }
+}
