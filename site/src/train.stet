@@ -1,0 +1,129 @@
+// A train on the track, a millisecond at a time.
+//
+// The engine is vehicle 0, at the left, and the wagons are numbered from 1 behind it. Coupling n
+// joins wagon n to the vehicle ahead of it.
+import ./coupling { Coupling, Play, millimeter }
+import ./track { Track }
+import ./vehicle { Cargo, Drive, Vehicle }
+
+pub const max_wagons = 60
+
+// This is how far apart two neighbors' middles are when their coupling is in the middle of its
+// play.
+pub const pitch = 100 * millimeter
+
+pub type Loads = List<Cargo> where 1 <= it.size <= max_wagons
+
+pub type Train {
+  pub readonly vehicles: List<Vehicle>,
+  pub readonly play: Play,
+  // Whether each coupling has parted, beginning with coupling 1.
+  parted: List<Bool>,
+}
+  claim 2 <= @vehicles.size <= max_wagons + 1 and @parted.size == @vehicles.size - 1
+  // Each vehicle is wholly to the right of the one before it.
+  claim every n in 1..@vehicles.size {
+    @vehicles[n - 1].position + vehicle.length <= @vehicles[n].position
+  }
+
+// Stands a train with its middle `middle` millimeters along the track, or as near there as it fits.
+// Its couplings are in the middle of their play, or at the inner end if it `is_closed_up`.
+pub fn Train.new(loads: Loads, play: Play, middle: Int, is_closed_up: Bool = false) -> Train {
+  spacing = if is_closed_up { pitch - coupling.leeway(play) } else { pitch }
+  reach = loads.size * spacing
+  leftmost = vehicle.first_position + pitch
+  rightmost = vehicle.last_position - pitch - reach
+  start = (middle * millimeter - reach / 2).clamp(leftmost, rightmost)
+  vehicles = List.filled_by(loads.size + 1, n => {
+    Vehicle {
+      body: if n == 0 { :engine } else { :wagon(loads[n - 1]) },
+      position: start + n * spacing,
+    }
+  })
+
+  Train { vehicles, play, parted: List.filled(loads.size, false) }
+}
+
+pub fn Train.wagon_count(self) -> Int { @vehicles.size - 1 }
+
+pub fn Train.coupling(self, number: Int) -> Coupling {
+  require 1 <= number <= @wagon_count()
+
+  ahead = @vehicles[number - 1]
+  behind = @vehicles[number]
+  Coupling {
+    extension: behind.position - ahead.position - pitch,
+    speed: behind.speed - ahead.speed,
+    play: @play,
+    is_parted: @parted[number - 1],
+  }
+}
+
+// All the couplings, from the engine back.
+pub fn Train.couplings(self) -> List<Coupling> {
+  List.filled_by(@wagon_count(), index => @coupling(index + 1))
+}
+
+pub fn Train.load(edit self, wagon: Int, cargo: Cargo) {
+  require 1 <= wagon <= @wagon_count()
+
+  @vehicles[wagon].body = :wagon(cargo)
+}
+
+// Gives a vehicle a sharp knock, which adds `speed` to its own.
+pub fn Train.knock(edit self, number: Int, speed: Int) { @vehicles[number].speed += speed }
+
+// Lets a millisecond pass.
+pub fn Train.step(edit self, track: Track, drives: [Drive]) {
+  // No vehicle is lost, and none changes places with another.
+  claim @vehicles.size == old @vehicles.size
+  claim every n in 0..@vehicles.size { @vehicles[n].body == (old @vehicles)[n].body }
+
+  speeds = List.filled_by(@vehicles.size, n => @next_speed(n, track, drives))
+  for n, speed in speeds { @roll(n, speed) }
+  for n in 1..=@wagon_count() { @parted[n - 1] = @coupling(n).will_be_parted() }
+}
+
+fn Train.next_speed(self, number: Int, track: Track, drives: [Drive]) -> Int {
+  require 0 <= number <= @wagon_count()
+
+  // A vehicle whose couplings are loose, and that nothing drives, feels nothing of the rest of the
+  // train.
+  claim if is_loose(self, number)
+      and is_loose(self, number + 1)
+      and drives.all(drive => drive.vehicle != number) {
+    result == @vehicles[number].speed_after(0, track)
+  }
+
+  var force = @tension(number + 1) - @tension(number)
+  for drive in drives {
+    if drive.vehicle == number { force += drive.force(@vehicles[number].speed) }
+  }
+
+  @vehicles[number].speed_after(force, track)
+}
+
+// Whether there's no such coupling, or it has parted, or its vehicles are within its free play.
+spec fn is_loose(train: Train, number: Int) -> Bool {
+  if number < 1 or number >= train.vehicles.size or train.parted[number - 1] { return true }
+  apart = train.vehicles[number].position - train.vehicles[number - 1].position
+  -train.play * millimeter <= 2 * (apart - pitch) <= train.play * millimeter
+}
+
+// The force in a coupling, which is 0 beyond either end of the train.
+pub fn Train.tension(self, number: Int) -> Int {
+  if 1 <= number <= @wagon_count() { @coupling(number).force() } else { 0 }
+}
+
+// The springs nearly always keep vehicles apart. In a crash that's too much for them, a vehicle
+// stops against its neighbor, or at the very end of the track.
+fn Train.roll(edit self, number: Int, speed: Int) {
+  var leftmost = vehicle.first_position, rightmost = vehicle.last_position
+  if number > 0 { leftmost = @vehicles[number - 1].position + vehicle.length }
+  if number < @wagon_count() { rightmost = @vehicles[number + 1].position - vehicle.length }
+
+  edit rolling = @vehicles[number]
+  position = (rolling.position + speed).clamp(leftmost, rightmost)
+  rolling.speed = position - rolling.position
+  rolling.position = position
+}

@@ -1,0 +1,101 @@
+import ./coupling { State, newton }
+import ./track { Height, Post }
+
+fn train_of(count: Int, cargo: Cargo = :oil, play: Play = 10) -> Train {
+  Train(List.filled(count, cargo), play, 5000)
+}
+
+fn run(edit train: Train, milliseconds: Int, on: Track = Track.level(), drives: [Drive] = []) {
+  for _ in 0..milliseconds { train.step(on, drives) }
+}
+
+fn states(train: Train) -> List<State> { train.couplings().map(it => it.state()) }
+
+test "a train is stood where it's asked for, if it fits" {
+  expect train_of(2).vehicles.map(it => it.position / millimeter) == [4900, 5000, 5100]
+  closed_up = Train([:coal, :empty], 10, 0, is_closed_up: true)
+  expect closed_up.vehicles.map(it => it.position / millimeter) == [136, 231, 326]
+  expect closed_up.vehicles.map(it => it.body) == [:engine, :wagon(:coal), :wagon(:empty)]
+  expect states(closed_up) == [:slack, :slack]
+}
+
+test "a wagon doesn't stir until the slack ahead of it has run out" {
+  var train = train_of(2)
+  train.knock(0, -100_000)
+
+  // At a tenth of a millimeter each millisecond, 5 mm takes just over 50 of them.
+  run(edit train, 50)
+  expect train.vehicles[1..] == train_of(2).vehicles[1..]
+  run(edit train, 3)
+  expect states(train) == [:stretched, :slack]
+  expect train.vehicles[1].speed < 0 and train.vehicles[2].speed == 0
+}
+
+test "a bump reaches each coupling in turn, and then comes back to the first" {
+  var train = train_of(20), bites = List<Int>()
+  train.knock(0, -500_000)
+  for _ in 0..3000 {
+    before = states(train)
+    run(edit train, 1)
+    for index, state in states(train) {
+      if before[index] == :slack and state != :slack { bites.push(index + 1) }
+    }
+  }
+
+  expect bites[..20] == List.filled_by(20, index => index + 1)
+  expect bites[20..].has(1)
+}
+
+test "the couplings pass momentum along, and only friction takes any away" {
+  var train = Train([:coal, :empty, :timber], 6, 5000)
+  train.knock(2, 600_000)
+  run(edit train, 200)
+  momentum = train.vehicles.sum(it => it.body.grams() * it.speed)
+  expect (momentum - 80 * 600_000).abs() <= 200 * 17 * (160 + 200 + 80 + 120)
+}
+
+test "a train stretches over a hump, and bunches in a dip" {
+  var over = train_of(2), under = train_of(2)
+  hump = Track.through([0, 0, 0, 0, 0, 350, 0, 0, 0, 0, 0])
+  dip = Track.through([350, 350, 350, 350, 350, 0, 350, 350, 350, 350, 350])
+  while states(over).has(:slack) { run(edit over, 1, on: hump) }
+  while states(under).has(:slack) { run(edit under, 1, on: dip) }
+  expect states(over) == [:stretched, :stretched] and states(under) == [:bunched, :bunched]
+}
+
+test "a hard snatch parts the train, and pushing it together mends it" {
+  var train = train_of(3)
+  train.knock(0, -2_000_000)
+  run(edit train, 100)
+  expect states(train)[0] == :parted and train.tension(1) == 0
+
+  // The engine flies about 40 cm, and takes over four seconds to come back.
+  run(edit train, 5000, drives: [Drive { vehicle: 0, speed: 100_000, strength: newton }])
+  expect not states(train).has(:parted)
+}
+
+test "the worst crash leaves the wagons in order, end to end" {
+  var train = train_of(3)
+  for n in 0..=3 { train.knock(n, -9_000_000_000) }
+  run(edit train, 1)
+  expect train.vehicles.map(it => it.position / millimeter) == [36, 108, 180, 252]
+}
+
+type Knock = Int where -2_000_000 <= it <= 2_000_000
+
+fn energy(train: Train) -> Int {
+  train.vehicles.sum(it => it.body.grams() * it.speed * it.speed)
+}
+
+test "a train never gains energy of its own accord" (
+  loads: Loads,
+  play: Play,
+  at: u8,
+  speed: Knock,
+) {
+  var train = Train(loads, play, 5000)
+  train.knock(Int(at) % train.vehicles.size, speed)
+  given = energy(train)
+  run(edit train, 300)
+  expect energy(train) <= given
+}
