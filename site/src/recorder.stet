@@ -1,0 +1,106 @@
+// A chart recorder with a pen for each coupling. It's shown the couplings every millisecond, so it
+// catches jolts that come and go between two frames.
+import ./coupling { Coupling, State, newton }
+
+// These are in milliseconds. The paper comes in sheets, so that only the newest has to be redrawn.
+pub const sample_time = 20
+pub const sheet_time = 500
+pub const history = 8000
+pub const bang_time = 250
+
+// A coupling that bites more slowly than this makes no bang.
+const softest_bang = 60_000
+
+// The ink gets a shade stronger at each of these forces.
+pub const shade_forces = [newton / 4, 3 * newton / 4, 3 * newton / 2, 3 * newton]
+
+pub data Ink { state: State, shade: Int = 0 }
+
+// A stretch of time through which one pen kept to one ink. A slack coupling leaves none.
+pub data Stroke { coupling: Int, ink: Ink, from: Int, to: Int }
+
+pub data Sheet { key start: Int, strokes: List<Stroke> = [] }
+
+// A coupling ran out of free play at this time, and at this speed.
+pub data Bang { coupling: Int, time: Int, speed: Int, state: State }
+
+type Pen {
+  state: State = :slack,
+  // The strongest force in the sample that's being taken.
+  peak: Int = 0,
+  // Where its latest stroke is in the open sheet.
+  stroke: Int? = none,
+}
+
+pub type Recorder {
+  pub readonly time: Int = 0,
+  pub readonly full_sheets: List<Frozen<Sheet>> = [],
+  pub readonly open_sheet: Sheet = Sheet { start: 0 },
+  // The bangs of the last `bang_time`, oldest first.
+  pub readonly bangs: List<Bang> = [],
+  pub readonly hardest_pull: Int = 0,
+  pens: List<Pen>,
+}
+
+pub fn Recorder.new(couplings: Size) -> Recorder {
+  Recorder { pens: List.filled(couplings, Pen {}) }
+}
+
+// Records one millisecond.
+pub fn Recorder.observe(edit self, couplings: [Coupling]) {
+  require couplings.size == @pens.size
+
+  @time += 1
+  for index, coupling in couplings { @follow(index, coupling) }
+  if @time % sample_time == 0 { @end_sample() }
+  if @time % sheet_time == 0 { @turn_sheet() }
+}
+
+fn Recorder.follow(edit self, index: Int, coupling: Coupling) {
+  (state, force, speed) = (coupling.state(), coupling.force(), coupling.speed.abs())
+  if @pens[index].state == :slack and state is :stretched | :bunched and speed >= softest_bang {
+    @bangs.push(Bang { coupling: index + 1, time: @time, speed, state })
+  }
+
+  @hardest_pull = max(@hardest_pull, force)
+  edit pen = @pens[index]
+  pen.state = state
+  if force.abs() > pen.peak.abs() { pen.peak = force }
+}
+
+fn Recorder.end_sample(edit self) {
+  now = @time
+  for index in 0..@pens.size {
+    edit pen = @pens[index]
+    sample = Stroke { coupling: index + 1, ink: pen.ink(), from: now - sample_time, to: now }
+    pen.draw(sample, edit @open_sheet.strokes)
+    pen.peak = 0
+  }
+
+  @bangs.retain(bang => now - bang.time < bang_time)
+}
+
+fn Pen.ink(self) -> Ink {
+  if @state == :parted { return Ink { state: :parted } }
+  if @peak == 0 { return Ink { state: :slack } }
+  shade = shade_forces.count(force => @peak.abs() >= force)
+  Ink { state: if @peak > 0 { :stretched } else { :bunched }, shade }
+}
+
+fn Pen.draw(edit self, sample: Stroke, edit strokes: List<Stroke>) {
+  if sample.ink.state == :slack {
+    @stroke = none
+  } else if @stroke is some(latest) and strokes[latest].ink == sample.ink {
+    strokes[latest].to = sample.to
+  } else {
+    @stroke = strokes.size
+    strokes.push(sample)
+  }
+}
+
+fn Recorder.turn_sheet(edit self) {
+  now = @time
+  @full_sheets.push(Frozen.of(replace(edit @open_sheet, Sheet { start: now })))
+  @full_sheets.retain(sheet => sheet.start >= now - history)
+  for edit pen in @pens { pen.stroke = none }
+}
