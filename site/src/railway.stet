@@ -1,0 +1,110 @@
+// The whole toy: a track, the train on it, the engine's throttle and the chart recorder.
+import ./coupling { Play, newton }
+import ./recorder { Recorder }
+import ./track { Height, Post, Track }
+import ./train { Loads, Train }
+import ./vehicle { Cargo, Drive }
+
+const nudge_speed = 600_000
+const snatch_speed = 2_000_000
+
+const engine_speed = 250_000
+const engine_strength = 2 * newton
+
+// A hand is stronger than a coupling, so it can part one.
+const hand_strength = 12 * newton
+const fastest_hand = 2_000_000
+
+pub table Direction | sign: Int {
+  left              | -1
+  right             | 1
+}
+
+pub table Throttle | label: Str | direction: Direction? {
+  ahead            | "Ahead"    | :left
+  off              | "Off"      | none
+  back             | "Back"     | :right
+}
+
+// All that's needed to set the toy up. `Train.new` explains the last two fields.
+pub data Layout { track: Track, loads: Loads, play: Play, middle: Int, is_closed_up: Bool = false }
+
+// A hand that's holding a vehicle, and trying to move it at `speed`.
+pub data Hand { vehicle: Int, speed: Int }
+
+pub type Railway {
+  pub readonly layout: Layout,
+  pub readonly train: Train,
+  pub readonly recorder: Recorder,
+  pub throttle: Throttle = :off,
+}
+
+pub fn Railway.new(take layout: Layout) -> Railway {
+  var train = Train(layout.loads, layout.play, layout.middle, is_closed_up: layout.is_closed_up)
+  settle(edit train, layout.track)
+  Railway { recorder: Recorder(layout.loads.size), layout, train }
+}
+
+// Eases a new train down onto the hills. If it were simply let go, it would rattle for a long time.
+fn settle(edit train: Train, track: Track) {
+  for braking in [400, 400, 400, 200, 50] {
+    for _ in 0..1000 {
+      train.step(track, [])
+      for n in 0..train.vehicles.size { train.knock(n, -train.vehicles[n].speed / braking) }
+    }
+  }
+}
+
+pub fn Railway.run(edit self, milliseconds: Int, hand: Hand? = none) {
+  for _ in 0..milliseconds {
+    @train.step(@layout.track, @drives(hand))
+    @recorder.observe(@train.couplings())
+    if @has_arrived() { @throttle = :off }
+  }
+}
+
+fn Railway.drives(self, hand: Hand?) -> List<Drive> {
+  var drives = List<Drive>()
+  if @throttle.direction is some(way) {
+    drives.push(Drive { vehicle: 0, speed: way.sign * engine_speed, strength: engine_strength })
+  }
+
+  if hand is some(held) {
+    speed = held.speed.clamp(-fastest_hand, fastest_hand)
+    drives.push(Drive { vehicle: held.vehicle, speed, strength: hand_strength })
+  }
+
+  drives
+}
+
+// Whether the train has met the buffer stop that the engine is driving it toward.
+fn Railway.has_arrived(self) -> Bool {
+  match @throttle {
+    :ahead => @train.vehicles[0].buffer_squeeze() > 0
+    :back => @train.vehicles[@train.wagon_count()].buffer_squeeze() < 0
+    :off => false
+  }
+}
+
+pub fn Railway.nudge(edit self, number: Int, direction: Direction) {
+  @train.knock(number, direction.sign * nudge_speed)
+}
+
+// Jerks a vehicle away from the longer part of the train.
+pub fn Railway.snatch(edit self, number: Int) {
+  direction: Direction = if 2 * number <= @train.wagon_count() { :left } else { :right }
+  @train.knock(number, direction.sign * snatch_speed)
+}
+
+pub fn Railway.bend(edit self, post: Post, height: Height) { @layout.track.bend(post, height) }
+
+pub fn Railway.load(edit self, wagon: Int, cargo: Cargo) {
+  @layout.loads[wagon - 1] = cargo
+  @train.load(wagon, cargo)
+}
+
+// The numbers of the couplings that have parted.
+pub fn Railway.partings(self) -> List<Int> {
+  numbers = List.filled_by(@train.wagon_count(), index => index + 1)
+  numbers.filter(number => @train.coupling(number).is_parted)
+}

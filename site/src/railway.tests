@@ -1,0 +1,69 @@
+fn level_railway(loads: Loads, play: Play = 10, middle: Int = 5000) -> Railway {
+  Railway(Layout { track: Track.level(), loads, play, middle })
+}
+
+type FewLoads = List<Cargo> where 1 <= it.size <= 5
+
+test "a snatch parts a standing train, and a nudge doesn't" (loads: FewLoads, play: Play, at: u8) {
+  number = Int(at) % (loads.size + 1)
+  var nudged = level_railway(loads, play: play)
+  var snatched = copy nudged
+  nudged.nudge(number, if at < 128 { :left } else { :right })
+  nudged.run(500)
+  expect nudged.recorder.hardest_pull <= coupling.strength
+
+  snatched.snatch(number)
+  snatched.run(25)
+  expect snatched.partings() != []
+}
+
+test "the longest and heaviest train starts without parting" {
+  loads = List.filled(60, Cargo.coal)
+  var railway =
+    Railway(Layout { track: Track.level(), loads, play: 16, middle: 9000, is_closed_up: true })
+  railway.throttle = :ahead
+  railway.run(9000)
+  expect railway.train.vehicles[60].speed < 0
+  expect railway.recorder.hardest_pull < coupling.strength
+}
+
+test "the engine shuts off at the buffer stop, and can back away from it" {
+  var railway = level_railway([:oil, :oil], middle: each(0, 10_000))
+  is_at_left = railway.layout.middle == 0
+  railway.throttle = if is_at_left { :ahead } else { :back }
+  railway.run(100)
+  expect railway.throttle != :off
+  railway.run(400)
+  expect railway.throttle == :off
+
+  railway.throttle = if is_at_left { :back } else { :ahead }
+  railway.run(1000)
+  expect railway.throttle != :off
+}
+
+test "a gentle hand tows the whole train, and a violent one parts it" {
+  var gentle = level_railway(List.filled(10, Cargo.coal))
+  var violent = copy gentle
+  start = gentle.train.vehicles[0].position
+  gentle.run(3000, hand: Hand { vehicle: 10, speed: 200_000 })
+  expect gentle.partings() == []
+  expect 500 < (gentle.train.vehicles[0].position - start) / coupling.millimeter < 700
+
+  violent.run(200, hand: Hand { vehicle: 10, speed: 9_000_000 })
+  expect violent.partings().has(10)
+}
+
+test "a new train lies quietly on a hill" {
+  track = Track.through([0, 0, 0, 0, 250, 500, 250, 0, 0, 0, 0])
+  var railway = Railway(Layout { track, loads: List.filled(40, Cargo.oil), play: 10, middle: 5000 })
+  railway.run(200)
+  expect railway.recorder.bangs == [] and railway.train.coupling(20).state() == :stretched
+}
+
+test "a load is still there when the train is set up again" {
+  var railway = level_railway([:oil, :oil])
+  railway.load(2, :timber)
+  for built in [railway, Railway(railway.layout)] {
+    expect built.train.vehicles.map(it => it.body) == [:engine, :wagon(:oil), :wagon(:timber)]
+  }
+}
