@@ -1,0 +1,22 @@
+import ./track { Height, Post }
+
+test "a level rail is as wide as the track is long" {
+  rail = Rail(Track.level())
+  expect rail.at(1234.5).x.is_near(1234.5, 1e-6)
+  expect rail.at_post(10) == Pose { x: 10_000.0, height: 0.0 }
+}
+
+test "the rail rests on every post, and wagons are drawn in order" (bends: List<(Post, Height)>) {
+  var bent = Track.level()
+  for (post, height) in bends { bent.bend(post, height) }
+
+  rail = Rail(bent)
+  for post, height in bent.heights { expect (rail.at_post(post).height - F64(height)).abs() < 1.0 }
+
+  poses = rail.poses(Train(List.filled(60, :coal), 10, 5000))
+  for n in 1..poses.size {
+    (across, up) = (poses[n].x - poses[n - 1].x, poses[n].height - poses[n - 1].height)
+    expect across > 80.0 and (across.hypot(up) - 100.0).abs() < 0.5
+    expect nearest(poses, poses[n].x - 30.0) == n
+  }
+}
