@@ -1,0 +1,85 @@
+// Ready-made railways, each of which shows one thing that slack does.
+import ./railway { Layout, Railway }
+import ./track { Track }
+import ./vehicle { Cargo }
+
+pub table Scene | title: Str {
+  hills         | "Over the hills"
+  starting      | "Starting freight"
+  echo          | "Heavy tail"
+  runaway       | "Run-in"
+  snatch        | "Breakaway"
+}
+
+pub table caption(scene: Scene) -> Str {
+  :hills    => "The train hangs stretched over the hump and lies bunched in the dip, and a nudge runs through both."
+  :starting => "The engine picks up its sixty wagons one at a time. That's the ripple of bangs."
+  :echo     => "Where the empties meet the coal, part of the bump goes on and part bounces back."
+  :runaway  => "The front slows on the climb while the tail is still falling, so the slack runs in."
+  :snatch   => "A hard snatch tears the engine off. It runs up to the buffers, rolls back and couples on again."
+}
+
+// Sets a scene up, and sets it going.
+pub fn open(scene: Scene) -> Railway {
+  var railway = Railway(layout(scene))
+  match scene {
+    :hills | :echo => railway.nudge(0, :left)
+    :starting => railway.throttle = :ahead
+    :runaway => {}
+    :snatch => railway.snatch(0)
+  }
+
+  railway
+}
+
+// The vehicle that's most worth watching.
+pub table star(scene: Scene) -> Int {
+  :hills or :starting => 3
+  :echo               => 20
+  :runaway            => 12
+  :snatch             => 0
+}
+
+fn layout(scene: Scene) -> Layout {
+  match scene {
+    :hills => Layout {
+      track: Track.through([620, 380, 260, 260, 260, 480, 300, 160, 380, 700, 820]),
+      loads: mixed_loads(52),
+      play: 10,
+      middle: 5100,
+    }
+    :starting => Layout {
+      track: plain(),
+      loads: mixed_loads(60),
+      play: 14,
+      middle: 6700,
+      is_closed_up: true,
+    }
+    :echo => Layout {
+      track: plain(),
+      loads: List.filled(20, Cargo.empty) + List.filled(20, Cargo.coal),
+      play: 10,
+      middle: 5000,
+    }
+    :runaway => Layout {
+      track: Track.through([900, 620, 300, 100, 180, 260, 120, 300, 600, 880, 1000]),
+      loads: mixed_loads(24),
+      play: 16,
+      middle: 8700,
+    }
+    :snatch => Layout {
+      track: Track.through([540, 400, 240, 200, 200, 200, 200, 360, 640, 500, 700]),
+      loads: mixed_loads(30),
+      play: 10,
+      middle: 4200,
+    }
+  }
+}
+
+fn plain() -> Track { Track.through(List.filled(track.post_count, 300)) }
+
+// Short runs of each load, in an order that keeps neighbors close in weight so that a bump carries.
+pub fn mixed_loads(count: Size) -> List<Cargo> {
+  pattern: List<Cargo> = [:coal, :coal, :oil, :oil, :timber, :timber, :timber, :oil, :oil, :coal]
+  List.filled_by(count, index => pattern[index % pattern.size])
+}

@@ -1,0 +1,44 @@
+import ./coupling { State }
+
+fn state_of(railway: Railway, number: Int) -> State { railway.train.coupling(number).state() }
+
+test "only the breakaway parts its train" {
+  scene = each(Scene.hills, Scene.starting, Scene.echo, Scene.runaway)
+  var railway = open(scene)
+  railway.run(20_000)
+  expect railway.recorder.hardest_pull < coupling.strength
+}
+
+test "over the hills, the train is stretched on the hump and bunched in the dip" {
+  railway = open(:hills)
+  expect [3, 25, 45].map(n => state_of(railway, n)) == [:slack, :stretched, :bunched]
+}
+
+test "the starting freight's wagons set off one at a time" {
+  var railway = open(:starting), moving = 0
+  while moving < 60 and railway.recorder.time < 8000 {
+    railway.run(5)
+    last = railway.train.vehicles.find_last_where(it => it.speed != 0) else 0
+    expect last == moving or last == moving + 1
+    moving = last
+  }
+
+  expect moving == 60
+}
+
+test "the heavy tail sends part of the bump back while the rest goes on" {
+  var railway = open(:echo)
+  while not railway.recorder.bangs.any(it => it.coupling == 30) { railway.run(20) }
+  expect railway.recorder.bangs.any(it => it.coupling < 20)
+}
+
+test "the breakaway's engine is torn off, reaches the buffers and comes back" {
+  var railway = open(:snatch)
+  while railway.train.vehicles[0].buffer_squeeze() == 0 and railway.recorder.time < 5000 {
+    railway.run(10)
+  }
+
+  expect railway.recorder.time < 5000 and railway.partings() == [1]
+  railway.run(15_000)
+  expect railway.partings() == []
+}
