@@ -32,6 +32,13 @@ pub fn Body.grams(self) -> Int {
   }
 }
 
+pub fn Body.kind(self) -> Text {
+  match self {
+    :engine => "engine"
+    :wagon(cargo) => cargo.name
+  }
+}
+
 pub type Position = Int where first_position <= it <= last_position
 
 // Speeds and forces are positive to the right.

@@ -1,0 +1,13 @@
+// Each state has a shape as well as a color, for people who can't tell the colors apart.
+import ./coupling { State }
+
+table outline(state: State) -> Str {
+  :stretched => "M -4.5 0 L 0 -3 L 4.5 0 L 0 3 Z"
+  :slack     => "M -2.5 0 a 2.5 2.5 0 1 0 5 0 a 2.5 2.5 0 1 0 -5 0"
+  :bunched   => "M -1.75 -4.5 h 3.5 v 9 h -3.5 Z"
+  :parted    => "M -4 -4 L 4 4 M -4 4 L 4 -4"
+}
+
+pub view Mark(state: State) {
+  <path class="mark" data-state={state.name} d={outline(state)}/>
+}

@@ -1,0 +1,86 @@
+// The whole line from end to end, with a mark over each coupling.
+import ./mark { Mark }
+import ./rail { Pose }
+import ./screen
+import ./session
+import ./track
+
+const height = 184.0
+const margin = 22.0
+
+// A track of no height is drawn at `floor`, and it rises by `lift` for each millimeter.
+const floor = 148.0
+const lift = 0.115
+
+live scale = (screen.width - 2.0 * margin) / F64(track.length)
+
+fn x_of(pose: Pose) -> F64 { (margin + pose.x * @scale).round_to(2) }
+fn y_of(pose: Pose) -> F64 { (floor - pose.height * lift).round_to(2) }
+
+// On a narrow screen the line is squeezed sideways, which makes its slopes steeper.
+fn placement(pose: Pose) -> Text {
+  degrees = -(pose.slope.tan() * lift / @scale).atan().to_degrees()
+  "translate({x_of(pose)} {y_of(pose)}) rotate({degrees.round_to(1)})"
+}
+
+pub view Overview() {
+  <svg
+    id="overview"
+    class="drawing"
+    viewBox="0 0 {screen.width} {height}"
+    role="group"
+    aria-label="The whole line"
+  >
+    <Line/>
+    <SmallTrain/>
+  </svg>
+}
+
+view Line() {
+  live points = session.rail.points.map(pose => "{x_of(pose)} {y_of(pose)}").join(" ")
+  live left_end = session.rail.at_post(0)
+  live right_end = session.rail.at_post(track.post_count - 1)
+
+  <path
+    class="ground"
+    d="M 0 {height} V {y_of(@left_end)} L {@points} H {screen.width} V {height} Z"
+  />
+  <path class="rail" d="M {@points}"/>
+  for side, pose in [@left_end, @right_end] key side {
+    <rect
+      class="buffer-stop"
+      x="-3"
+      y="-10"
+      width="6"
+      height="11"
+      rx="1"
+      transform={placement(pose)}
+    />
+  }
+}
+
+view SmallTrain() {
+  live length = 80.0 * @scale
+
+  for number, pose in session.poses key number {
+    <g
+      class="vehicle"
+      data-vehicle={number}
+      data-body={session.bodies[number].kind()}
+      transform={placement(pose)}
+    >
+      <rect x={-@length / 2.0} y="-8" width={@length} height="6.5" rx="1"/>
+      if number == 0 {
+        <path d="M {@length / 2.0} -7 v -5 H 0.5 v 5 M {-@length / 2.0} -7 v -4 h 2 v 4"/>
+      }
+    </g>
+  }
+  for index, coupling in session.couplings key index {
+    <g
+      data-coupling={index + 1}
+      transform="{placement(session.poses[index].toward(session.poses[index + 1], 0.5))} translate(0 -17) scale({min(1.0, @length / 8.0)})"
+    >
+      <Mark state={coupling.state()}/>
+    </g>
+  }
+}

@@ -1,0 +1,13 @@
+// How wide the drawings are, in their own units. On a small screen they show less, so that their
+// words and handles don't shrink.
+
+var window_width = Window.size().0
+
+pub live width = F64(@window_width.clamp(420, 1200))
+
+task follow_window {
+  loop {
+    await Window.wait_for(["resize"])
+    @window_width = Window.size().0
+  }
+}
