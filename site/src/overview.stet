@@ -78,7 +78,7 @@ view SmallTrain() {
   for index, coupling in session.couplings key index {
     <g
       data-coupling={index + 1}
-      transform="{placement(session.poses[index].toward(session.poses[index + 1], 0.5))} translate(0 -17) scale({min(1.0, @length / 8.0)})"
+      transform="{placement(rail.at_coupling(session.poses, index + 1))} translate(0 -17) scale({min(1.0, @length / 8.0)})"
     >
       <Mark state={coupling.state()}/>
     </g>

@@ -50,7 +50,14 @@ pub fn Rail.at_post(self, post: Int) -> Pose { @at(F64(post * track.span)) }
 
 // Where each vehicle stands.
 pub fn Rail.poses(self, train: Train) -> List<Pose> {
-  train.vehicles.map(vehicle => @at(F64(vehicle.position) / F64(millimeter)))
+  train.vehicles.map(vehicle => @at(millimeters(vehicle.position)))
+}
+
+pub fn millimeters(nanometers: Int) -> F64 { F64(nanometers) / F64(millimeter) }
+
+// The place halfway between a coupling's two vehicles.
+pub fn at_coupling(poses: [Pose], number: Int) -> Pose {
+  poses[number - 1].toward(poses[number], 0.5)
 }
 
 // The number of the vehicle that's nearest to `x`.

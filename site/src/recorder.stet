@@ -24,6 +24,9 @@ pub data Sheet { key start: Int, strokes: List<Stroke> = [] }
 // A coupling ran out of free play at this time, and at this speed.
 pub data Bang { coupling: Int, time: Int, speed: Int, state: State }
 
+// From 0 to 1.
+pub fn Bang.loudness(self) -> F64 { min(1.0, F64(@speed) / 700_000.0) }
+
 type Pen {
   state: State = :slack,
   // The strongest force in the sample that's being taken.
@@ -45,6 +48,9 @@ pub type Recorder {
 pub fn Recorder.new(couplings: Size) -> Recorder {
   Recorder { pens: List.filled(couplings, Pen {}) }
 }
+
+// How far a bang has faded, from 0 to 1.
+pub fn Recorder.age(self, bang: Bang) -> F64 { min(1.0, F64(@time - bang.time) / F64(bang_time)) }
 
 // Records one millisecond.
 pub fn Recorder.observe(edit self, couplings: [Coupling]) {

@@ -1,0 +1,54 @@
+// What the close-up shows of the table.
+import ./rail { Pose, Rail }
+import ./track
+
+pub const height = 220.0
+const eye_level = 128.0
+
+// This is how many of the picture's units there are to a millimeter.
+const zoom = 1.25
+
+// The camera leans by this share of the slope, which keeps a train on a hill in the picture.
+const lean = 0.55
+
+// `along` is the point of the track that it looks at, and `focus` is where that is on the table.
+pub data Camera { along: F64, focus: Pose, width: F64 }
+
+pub fn Camera.new(rail: Rail, along: F64, width: F64) -> Camera {
+  // Near an end of the track it stops short, so as not to show a stretch of bare table.
+  reach = width / zoom / 2.0
+  aim = along.clamp(reach - 60.0, F64(track.length) - reach + 60.0)
+
+  middle = rail.at(aim)
+  (left, right) = (rail.at(aim - reach + 60.0), rail.at(aim + reach - 60.0))
+  focus = Pose {
+    x: middle.x,
+    height: (left.height + 3.0 * middle.height + right.height) / 5.0,
+    slope: lean * (right.height - left.height).atan2(right.x - left.x),
+  }
+
+  Camera { along: aim, focus, width }
+}
+
+// Moves the camera's aim toward its subject. It lags a little, so that a jolt moves the wagon and
+// not the picture.
+pub fn glide(aim: F64, subject: F64, milliseconds: F64) -> F64 {
+  subject + (aim - subject) * (-milliseconds / 200.0).exp()
+}
+
+// The SVG transform from the table's millimeters to the picture.
+pub fn Camera.transform(self) -> Text {
+  "translate({@width / 2.0} {eye_level}) scale({zoom}) rotate({@focus.slope.to_degrees().round_to(2)}) "
+    + "translate({-@focus.x.round_to(2)} {@focus.height.round_to(2)})"
+}
+
+// Whether something that's this far along the track may be in the picture.
+pub fn Camera.shows(self, along: F64) -> Bool {
+  (along - @along).abs() < @width / zoom / 2.0 + 130.0
+}
+
+// The SVG transform that stands a drawing on the track.
+pub fn placement(pose: Pose) -> Text {
+  degrees = -pose.slope.to_degrees()
+  "translate({pose.x.round_to(2)} {-pose.height.round_to(2)}) rotate({degrees.round_to(2)})"
+}

@@ -1,0 +1,11 @@
+svg { background: linear-gradient(#c9e3ee, #f3f4e2); border-bottom: 1px solid var(--edge) }
+.chosen { fill: var(--ink) }
+.loop { fill: var(--paper); stroke: var(--state); stroke-width: 2.2 }
+.pin { fill: var(--ink) }
+.pin path { stroke: var(--ink); stroke-width: 1.5 }
+.burst { fill: #fff3b8; stroke: var(--state); stroke-width: 1.6; stroke-linejoin: round }
+
+.tag rect { fill: var(--state) }
+.tag text { fill: white; font-size: 9px; font-weight: 600; text-anchor: middle }
+[data-state="slack"] .tag rect { fill: rgb(255 252 244 / 0.6) }
+[data-state="slack"] .tag text { fill: var(--ink); font-weight: 400 }
