@@ -48,3 +48,11 @@ main {
   user-select: none;
   -webkit-user-select: none;
 }
+
+h2 { font-size: 1.05rem }
+
+.bench { display: grid; grid-template-columns: minmax(0, 1fr); gap: 10px }
+
+@media (min-width: 980px) {
+  .bench { grid-template-columns: 67% minmax(0, 1fr) }
+}

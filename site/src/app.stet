@@ -1,4 +1,5 @@
 // A toy freight train whose couplings have free play.
+import ./chart { Chart }
 import ./closeup { CloseUp }
 import ./overview { Overview }
 
@@ -9,5 +10,8 @@ view Page() {
       <CloseUp/>
       <Overview/>
     </section>
+    <div class="bench">
+      <Chart/>
+    </div>
   </main>
 }

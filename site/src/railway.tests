@@ -10,11 +10,11 @@ test "a snatch parts a standing train, and a nudge doesn't" (loads: FewLoads, pl
   var snatched = copy nudged
   nudged.nudge(number, if at < 128 { :left } else { :right })
   nudged.run(500)
-  expect nudged.recorder.hardest_pull <= coupling.strength
+  expect not nudged.recorder.has_seen_parting
 
   snatched.snatch(number)
   snatched.run(25)
-  expect snatched.partings() != []
+  expect snatched.partings() != [] and snatched.recorder.has_seen_parting
 }
 
 test "the longest and heaviest train starts without parting" {
@@ -24,7 +24,7 @@ test "the longest and heaviest train starts without parting" {
   railway.throttle = :ahead
   railway.run(9000)
   expect railway.train.vehicles[60].speed < 0
-  expect railway.recorder.hardest_pull < coupling.strength
+  expect not railway.recorder.has_seen_parting
 }
 
 test "the engine shuts off at the buffer stop, and can back away from it" {

@@ -42,6 +42,7 @@ pub type Recorder {
   // The bangs of the last `bang_time`, oldest first.
   pub readonly bangs: List<Bang> = [],
   pub readonly hardest_pull: Int = 0,
+  pub readonly has_seen_parting: Bool = false,
   pens: List<Pen>,
 }
 
@@ -69,6 +70,7 @@ fn Recorder.follow(edit self, index: Int, coupling: Coupling) {
   }
 
   @hardest_pull = max(@hardest_pull, force)
+  if state == :parted { @has_seen_parting = true }
   edit pen = @pens[index]
   pen.state = state
   if force.abs() > pen.peak.abs() { pen.peak = force }

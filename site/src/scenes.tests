@@ -6,7 +6,7 @@ test "only the breakaway parts its train" {
   scene = each(Scene.hills, Scene.starting, Scene.echo, Scene.runaway)
   var railway = open(scene)
   railway.run(20_000)
-  expect railway.recorder.hardest_pull < coupling.strength
+  expect not railway.recorder.has_seen_parting
 }
 
 test "over the hills, the train is stretched on the hump and bunched in the dip" {

@@ -5,6 +5,9 @@ var window_width = Window.size().0
 
 pub live width = F64(@window_width.clamp(420, 1200))
 
+// This matches the breakpoint in style.css.
+pub live has_two_columns = @window_width >= 980
+
 task follow_window {
   loop {
     await Window.wait_for(["resize"])
