@@ -32,7 +32,7 @@ main {
   gap: 10px;
   max-width: 1560px;
   margin: 0 auto;
-  padding: 12px clamp(8px, 2vw, 24px) 24px;
+  padding: 8px clamp(8px, 2vw, 24px) 24px;
 }
 
 .panel {

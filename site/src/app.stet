@@ -2,16 +2,59 @@
 import ./chart { Chart }
 import ./closeup { CloseUp }
 import ./overview { Overview }
+import ./scenes { Scene }
+import ./session
+import ./toolbar { Toolbar }
 
 view Page() {
   <main class="light">
-    <h1>"Slack in a Freight Train"</h1>
+    <header>
+      <h1>"Slack in a Freight Train"</h1>
+      <SceneButtons/>
+    </header>
+    <Caption/>
     <section class="panel" aria-label="The railway">
       <CloseUp/>
       <Overview/>
+      <Toolbar/>
     </section>
     <div class="bench">
       <Chart/>
     </div>
   </main>
+}
+
+view SceneButtons() {
+  <div class="scenes" role="group" aria-label="Scenes">
+    for scene in Scene.all {
+      <button class="small" aria-pressed={session.scene == scene} on.click={session.open(scene)}>
+        {scene.title}
+      </button>
+    }
+  </div>
+}
+
+view Caption() {
+  live partings = session.railway.partings()
+
+  <p class="caption" role="status">
+    if @partings.is_empty() {
+      if session.scene is some(scene) {
+        "{scenes.caption(scene)}"
+      } else {
+        "This railway is your own. Give it a nudge."
+      }
+    } else {
+      <b data-state="parted">"The train has parted {place_of(@partings)}."</b>
+      " Push it together to couple up, or press Reset."
+    }
+  </p>
+}
+
+fn place_of(partings: [Int]) -> Text {
+  match partings {
+    [1] => "behind the engine"
+    [number] => "between wagons {number - 1} and {number}"
+    else => "in {partings.size} places"
+  }
 }

@@ -2,8 +2,8 @@
 import ./rail { Pose, Rail }
 import ./track
 
-pub const height = 220.0
-const eye_level = 128.0
+pub const height = 196.0
+const eye_level = 116.0
 
 // This is how many of the picture's units there are to a millimeter.
 const zoom = 1.25

@@ -5,10 +5,10 @@ import ./recorder { Ink, Sheet }
 import ./screen
 import ./session
 
-const height = 212.0
+const height = 198.0
 const plot_left = 54.0
 const plot_top = 6.0
-const plot_height = 186.0
+const plot_height = 172.0
 
 // A small picture of the train is to the right of the plot.
 const right_margin = 22.0

@@ -13,3 +13,16 @@ pub fn numbers(tab: BrowserTab, selector: Str, attribute: Str) -> List<F64> {
   text = tab.attribute(css(selector), attribute) else panic("there's no such attribute")
   text.replace("(", " ").replace(")", " ").split(' ').list().filter_map(word => word.to_float())
 }
+
+// Opens a level track, with 40 wagons standing still and wagon 20 in the middle of the line.
+pub fn open_level_line() -> BrowserTab {
+  tab = open_page()
+  tab.click("Heavy tail")
+  tab.click("Reset")
+  tab
+}
+
+// How far across the whole line's picture a vehicle is drawn. A millimeter is 0.1156 units.
+pub fn place(tab: BrowserTab, vehicle: Int) -> F64 {
+  numbers(tab, "#overview [data-vehicle='{vehicle}']", "transform")[0]
+}

@@ -5,12 +5,12 @@ import ./screen
 import ./session
 import ./track
 
-const height = 184.0
+const height = 164.0
 const margin = 22.0
 
 // A track of no height is drawn at `floor`, and it rises by `lift` for each millimeter.
-const floor = 148.0
-const lift = 0.115
+const floor = 128.0
+const lift = 0.1
 
 live scale = (screen.width - 2.0 * margin) / F64(track.length)
 

@@ -1,16 +1,27 @@
 // The railway that's on the page, and the loop that runs it.
 import ./camera { Camera }
 import ./rail { Rail, millimeters }
-import ./scenes
+import ./railway { Direction, Railway, Throttle }
+import ./scenes { Scene }
 import ./screen
 
 // A hidden tab gets no frames, so a long gap counts as this many milliseconds.
 const longest_frame = 100.0
 
+const slow_pace = 0.2
+
 pub var railway = scenes.open(:hills)
+
+// This is none once the player has changed the track or the train.
+pub var scene: Scene? = :hills
+
+// For someone who has asked for less motion, nothing moves until they make it.
+pub var is_paused = Window.matches_media("(prefers-reduced-motion: reduce)")
+pub var is_slow = false
 
 // The vehicle that the close-up follows, and that the buttons act on.
 pub var chosen = scenes.star(:hills)
+pub live chosen_name = if @chosen == 0 { "Engine" } else { "Wagon {@chosen}" }
 live chosen_along = millimeters(@railway.train.vehicles[@chosen].position)
 
 // How far along the track the close-up is looking, in millimeters.
@@ -23,6 +34,8 @@ pub live poses = @rail.poses(@railway.train)
 pub live bodies = @railway.train.vehicles.map(vehicle => vehicle.body)
 pub live couplings = @railway.train.couplings()
 
+live pace = if @is_paused { 0.0 } else if @is_slow { slow_pace } else { 1.0 }
+
 task run_railway {
   var last_frame = await Window.next_frame(), owed = 0.0
   loop {
@@ -30,10 +43,44 @@ task run_railway {
     elapsed = min(now - last_frame, longest_frame)
     last_frame = now
 
-    owed += elapsed
+    owed += elapsed * @pace
     milliseconds = owed.floor().to_int_clamped()
     owed -= F64(milliseconds)
     @railway.run(milliseconds)
     @gaze = camera.glide(@gaze, @chosen_along, elapsed)
   }
+}
+
+pub fn open(next: Scene) {
+  @scene = next
+  @is_paused = false
+  set_up(scenes.open(next), scenes.star(next))
+}
+
+// Stands the train back at its start, whole and still.
+pub fn reset() { set_up(Railway(@railway.layout), @chosen) }
+
+fn set_up(take next: Railway, star: Int) {
+  @chosen = min(star, next.train.wagon_count())
+  @railway = next
+  @gaze = @chosen_along
+}
+
+pub fn choose(number: Int) { @chosen = number }
+pub fn toggle_pause() { @is_paused = not @is_paused }
+pub fn toggle_slow() { @is_slow = not @is_slow }
+
+pub fn nudge(direction: Direction) {
+  @railway.nudge(@chosen, direction)
+  @is_paused = false
+}
+
+pub fn snatch() {
+  @railway.snatch(@chosen)
+  @is_paused = false
+}
+
+pub fn set_throttle(throttle: Throttle) {
+  @railway.throttle = throttle
+  if throttle != :off { @is_paused = false }
 }

@@ -1,0 +1,62 @@
+// The buttons that move the train, and those that control time.
+import icons { Icon }
+import ./railway { Throttle }
+import ./session
+
+pub view Toolbar() {
+  <div class="toolbar">
+    <Knocks/>
+    <div class="group">
+      <span id="throttle">"Engine"</span>
+      <div class="segmented" role="group" aria-labelledby="throttle">
+        for setting in Throttle.all {
+          <button
+            aria-pressed={session.railway.throttle == setting}
+            on.click={session.set_throttle(setting)}
+          >
+            {setting.label}
+          </button>
+        }
+      </div>
+    </div>
+    <Playback/>
+  </div>
+}
+
+view Knocks() {
+  <div class="group">
+    <b id="chosen">{session.chosen_name}</b>
+    <input
+      type="range"
+      aria-label="Chosen wagon"
+      aria-valuetext={session.chosen_name}
+      min="0"
+      max={session.railway.train.wagon_count()}
+      value={session.chosen}
+      on.input={session.choose(value)}
+    />
+    <button class="primary" aria-label="Nudge left" on.click={session.nudge(:left)}>
+      <Icon name={icons.arrow_left}/>"Nudge"
+    </button>
+    <button class="primary" aria-label="Nudge right" on.click={session.nudge(:right)}>
+      "Nudge"<Icon name={icons.arrow_right}/>
+    </button>
+    <button on.click={session.snatch()}><Icon name={icons.zap}/>"Snatch"</button>
+  </div>
+}
+
+view Playback() {
+  <div class="group playback">
+    <button class="ghost pause" on.click={session.toggle_pause()}>
+      if session.is_paused {
+        <Icon name={icons.play}/>"Play"
+      } else {
+        <Icon name={icons.pause}/>"Pause"
+      }
+    </button>
+    <button class="ghost" aria-pressed={session.is_slow} on.click={session.toggle_slow()}>
+      <Icon name={icons.snail}/>"Slow"
+    </button>
+    <button class="ghost" on.click={session.reset()}><Icon name={icons.rotate_ccw}/>"Reset"</button>
+  </div>
+}

@@ -1,0 +1,83 @@
+import test_tabs { BrowserTab, css, role, wait }
+import ./helpers { numbers, open_level_line, place }
+
+with test_tabs
+
+test "a nudge moves the chosen wagon the way that it says, and not yet the far end" {
+  (button, sign) = each(("Nudge left", -1.0), ("Nudge right", 1.0))
+  tab = open_level_line()
+  tab.type("Chosen wagon", "5")
+  expect tab.texts(css("#chosen")) == ["Wagon 5"]
+  (fifth, last) = (place(tab, 5), place(tab, 40))
+  tab.click(button)
+  wait(300ms)
+
+  // It has 5 mm to go before it meets a neighbor.
+  expect (place(tab, 5) - fifth) * sign > 5.0 * 0.1156 and place(tab, 40) == last
+}
+
+test "a snatch parts the train where the page says, and Reset mends it" {
+  (chosen, coupling, words) =
+    each(("0", 1, "behind the engine"), ("40", 40, "between wagons 39 and 40"))
+  tab = open_level_line()
+  start = place(tab, 0)
+  tab.type("Chosen wagon", chosen)
+  tab.click("Snatch")
+  wait(200ms)
+  expect tab.texts(css(".caption b")) == ["The train has parted {words}."]
+  expect tab.attribute(css("#overview [data-coupling='{coupling}'] .mark"), "data-state")
+    == "parted"
+  expect tab.texts(css(".tally li"))[3] == "1 parted"
+    and tab.texts(css("#hardest b")) == ["too hard"]
+  expect numbers(tab, ".paper [data-state=parted]", "d")[1] == F64(coupling)
+
+  tab.click("Reset")
+  expect tab.texts(css(".tally li")) == ["0 stretched", "40 slack", "0 bunched", "0 parted"]
+  expect tab.texts(css("#hardest b")) == ["0.0 N"] and tab.count(css(".caption b")) == 0
+  expect place(tab, 0) == start
+}
+
+// How far the paper moves in a second, in milliseconds.
+fn pace(tab: BrowserTab) -> F64 {
+  wait(200ms)
+  before = numbers(tab, ".paper g:first-child", "transform")[0]
+  wait(1s)
+  before - numbers(tab, ".paper g:first-child", "transform")[0]
+}
+
+test "time can be slowed and paused, and a nudge starts it again" {
+  tab = open_level_line()
+  tab.click("Slow")
+  expect pace(tab).is_near(200.0, 1.0)
+  tab.click("Pause")
+  expect pace(tab) == 0.0 and tab.is_visible("Play")
+  tab.click("Slow")
+  tab.click("Nudge left")
+  expect pace(tab).is_near(1000.0, 1.0) and tab.is_visible("Pause")
+}
+
+test "the engine goes ahead to the left, and backs to the right" {
+  (button, sign) = each(("Ahead", -1.0), ("Back", 1.0))
+  tab = open_level_line()
+  start = place(tab, 0)
+  tab.click(button)
+  wait(1s)
+
+  // At its top speed of 250 mm a second, it would cover 29 units.
+  expect 20.0 < (place(tab, 0) - start) * sign < 29.0
+  expect tab.attribute(button, "aria-pressed") == "true"
+}
+
+test "each scene brings its own train and caption, whatever was chosen before" {
+  tab = open_level_line()
+  for (title, wagons, words) in [
+    ("Starting freight", 60, "one at a time"),
+    ("Run-in", 24, "slack runs in"),
+  ] {
+    tab.click(title)
+    wait(200ms)
+    expect tab.count(css("#overview .mark")) == wagons and tab.has_text(role(:status), words)
+    expect tab.texts(css(".scenes [aria-pressed=true]")) == [title]
+    tab.type("Chosen wagon", "{wagons}")
+  }
+}
