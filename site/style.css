@@ -56,3 +56,5 @@ h2 { font-size: 1.05rem }
 @media (min-width: 980px) {
   .bench { grid-template-columns: 67% minmax(0, 1fr) }
 }
+
+.hint { fill: #2c4423; font-size: 12px; pointer-events: none }

@@ -42,10 +42,21 @@ pub fn Camera.transform(self) -> Text {
     + "translate({-@focus.x.round_to(2)} {@focus.height.round_to(2)})"
 }
 
-// Whether something that's this far along the track may be in the picture.
-pub fn Camera.shows(self, along: F64) -> Bool {
-  (along - @along).abs() < @width / zoom / 2.0 + 130.0
+// The place on the table that's drawn at this point of the picture.
+pub fn Camera.place_at(self, x: F64, y: F64) -> Pose {
+  (across, up) = ((x - @width / 2.0) / zoom, (eye_level - y) / zoom)
+  (sine, cosine) = (@focus.slope.sin(), @focus.slope.cos())
+  Pose {
+    x: @focus.x + across * cosine - up * sine,
+    height: @focus.height + across * sine + up * cosine,
+  }
 }
+
+// How many millimeters the picture shows across.
+pub fn Camera.span(self) -> F64 { @width / zoom }
+
+// Whether something that's this far along the track may be in the picture.
+pub fn Camera.shows(self, along: F64) -> Bool { (along - @along).abs() < @span() / 2.0 + 130.0 }
 
 // The SVG transform that stands a drawing on the track.
 pub fn placement(pose: Pose) -> Text {

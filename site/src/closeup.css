@@ -1,4 +1,10 @@
-svg { background: linear-gradient(#c9e3ee, #f3f4e2); border-bottom: 1px solid var(--edge) }
+svg {
+  border-bottom: 1px solid var(--edge);
+  background: linear-gradient(#c9e3ee, #f3f4e2);
+  touch-action: pan-y;
+}
+
+.vehicle { cursor: grab }
 .chosen { fill: var(--ink) }
 .loop { fill: var(--paper); stroke: var(--state); stroke-width: 2.2 }
 .pin { fill: var(--ink) }

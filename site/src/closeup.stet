@@ -1,6 +1,8 @@
 // A few wagons, near enough to see each coupling's pin slide in its link.
+import ./band { Band }
 import ./camera { placement }
 import ./coupling { Coupling, State }
+import ./grip { Touch }
 import ./rail { Pose, millimeters }
 import ./recorder { Bang }
 import ./scenery { Scenery }
@@ -12,12 +14,29 @@ import ./train
 // These are in millimeters.
 const coupling_height = 14.5
 const pin_radius = 2.6
+const body_height = 33.0
+const grab_radius = 55.0
 
 live vehicles = session.railway.train.vehicles
 
 live in_sight = List
   .filled_by(@vehicles.size, number => number)
   .filter(number => session.camera.shows(millimeters(@vehicles[number].position)))
+
+fn touch(event: PointerEvent) -> Touch {
+  (x, y) = screen.point(event)
+  place = session.camera.place_at(x, y)
+  Touch { pointer: event.id, picture: :closeup, span: session.camera.span(), place }
+}
+
+fn press(event: PointerEvent) {
+  pressed = touch(event)
+  middles = session.poses.map(pose => pose.raised(body_height))
+  number = rail.nearest(middles, pressed.place.x)
+  if event.button == 0 and middles[number].distance_to(pressed.place) < grab_radius {
+    session.grab(number, pressed)
+  }
+}
 
 pub view CloseUp() {
   <svg
@@ -26,6 +45,10 @@ pub view CloseUp() {
     viewBox="0 0 {screen.width} {camera.height}"
     role="img"
     aria-label="A close-up of the train"
+    on.pointerdown={press(event)}
+    on.pointermove={session.drag(touch(event))}
+    on.pointerup={session.let_go(event.id)}
+    on.pointercancel={session.let_go(event.id)}
   >
     <g transform={session.camera.transform()}>
       <Scenery rail={session.rail}/>
@@ -56,7 +79,18 @@ pub view CloseUp() {
           </g>
         }
       }
+      if session.grip is some(held) and held.touch.picture == :closeup {
+        (hook, hand) = (session.poses[held.vehicle].raised(body_height), held.touch.place)
+        <Band
+          from={(hook.x, -hook.height)}
+          to={(hand.x, -hand.height)}
+          strain={held.strain(session.poses)}
+        />
+      }
     </g>
+    <text class="hint" x="12" y={camera.height - 10.0}>
+      "Drag any wagon. Yank it hard and the train parts."
+    </text>
   </svg>
 }
 

@@ -1,4 +1,6 @@
 // The whole line from end to end, with a mark over each coupling.
+import ./band { Band }
+import ./grip { Touch }
 import ./mark { Mark }
 import ./rail { Pose }
 import ./screen
@@ -7,6 +9,7 @@ import ./track
 
 const height = 164.0
 const margin = 22.0
+const grab_radius = 24.0
 
 // A track of no height is drawn at `floor`, and it rises by `lift` for each millimeter.
 const floor = 128.0
@@ -23,6 +26,22 @@ fn placement(pose: Pose) -> Text {
   "translate({x_of(pose)} {y_of(pose)}) rotate({degrees.round_to(1)})"
 }
 
+fn touch(event: PointerEvent) -> Touch {
+  (x, y) = screen.point(event)
+  place = Pose { x: (x - margin) / @scale, height: (floor - y) / lift }
+  Touch { pointer: event.id, picture: :overview, span: screen.width / @scale, place }
+}
+
+// The wagons are small here, so a press takes the nearest one.
+fn press(event: PointerEvent) {
+  (x, y) = screen.point(event)
+  number = rail.nearest(session.poses, touch(event).place.x)
+  pose = session.poses[number]
+  if event.button == 0 and (x - x_of(pose)).hypot(y - y_of(pose)) < grab_radius {
+    session.grab(number, touch(event))
+  }
+}
+
 pub view Overview() {
   <svg
     id="overview"
@@ -30,10 +49,40 @@ pub view Overview() {
     viewBox="0 0 {screen.width} {height}"
     role="group"
     aria-label="The whole line"
+    on.pointerdown={press(event)}
+    on.pointermove={session.drag(touch(event))}
+    on.pointerup={session.let_go(event.id)}
+    on.pointercancel={session.let_go(event.id)}
   >
+    <Spotlight/>
     <Line/>
     <SmallTrain/>
+    if session.grip is some(held) and held.touch.picture == :overview {
+      (hook, hand) = (session.poses[held.vehicle], held.touch.place)
+      <Band
+        from={(x_of(hook), y_of(hook) - 5.0)}
+        to={(x_of(hand), y_of(hand))}
+        strain={held.strain(session.poses)}
+      />
+    }
   </svg>
+}
+
+// This lights the part of the line that the close-up shows.
+view Spotlight() {
+  live width = session.camera.span() * @scale
+
+  <rect
+    class="spotlight"
+    x={x_of(session.camera.focus) - @width / 2.0}
+    width={@width}
+    height={height}
+  />
+  <path
+    class="chosen"
+    transform={placement(session.poses[session.chosen])}
+    d="M -4 -32 h 8 l -4 7 Z"
+  />
 }
 
 view Line() {

@@ -18,6 +18,13 @@ pub fn Pose.toward(self, other: Pose, share: F64) -> Pose {
   }
 }
 
+// The place that's this far above it, square to the track.
+pub fn Pose.raised(self, by: F64) -> Pose {
+  Pose { x: @x - by * @slope.sin(), height: @height + by * @slope.cos(), slope: @slope }
+}
+
+pub fn Pose.distance_to(self, other: Pose) -> F64 { (other.x - @x).hypot(other.height - @height) }
+
 pub type Rail { pub readonly points: List<Pose> }
 
 pub fn Rail.new(bent: Track) -> Rail {

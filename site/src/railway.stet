@@ -11,9 +11,10 @@ const snatch_speed = 2_000_000
 const engine_speed = 250_000
 const engine_strength = 2 * newton
 
-// A hand is stronger than a coupling, so it can part one.
+// At full effort, a hand is stronger than a coupling.
+const hand_speed = 2_500_000
 const hand_strength = 12 * newton
-const fastest_hand = 2_000_000
+const lightest_hold = newton
 
 pub table Direction | sign: Int {
   left              | -1
@@ -29,8 +30,14 @@ pub table Throttle | label: Str | direction: Direction? {
 // All that's needed to set the toy up. `Train.new` explains the last two fields.
 pub data Layout { track: Track, loads: Loads, play: Play, middle: Int, is_closed_up: Bool = false }
 
-// A hand that's holding a vehicle, and trying to move it at `speed`.
-pub data Hand { vehicle: Int, speed: Int }
+// A hand that's holding a vehicle, with an effort in thousandths. That's negative to the left.
+pub data Hand { vehicle: Int, effort: Int } where -1000 <= effort <= 1000
+
+// The strength grows with the square of the effort, so that an ordinary drag parts nothing.
+fn Hand.drive(self) -> Drive {
+  strength = lightest_hold + (hand_strength - lightest_hold) * @effort * @effort / 1_000_000
+  Drive { vehicle: @vehicle, speed: hand_speed * @effort / 1000, strength }
+}
 
 pub type Railway {
   pub readonly layout: Layout,
@@ -69,10 +76,7 @@ fn Railway.drives(self, hand: Hand?) -> List<Drive> {
     drives.push(Drive { vehicle: 0, speed: way.sign * engine_speed, strength: engine_strength })
   }
 
-  if hand is some(held) {
-    speed = held.speed.clamp(-fastest_hand, fastest_hand)
-    drives.push(Drive { vehicle: held.vehicle, speed, strength: hand_strength })
-  }
+  if hand is some(held) { drives.push(held.drive()) }
 
   drives
 }

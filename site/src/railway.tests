@@ -45,11 +45,11 @@ test "a gentle hand tows the whole train, and a violent one parts it" {
   var gentle = level_railway(List.filled(10, Cargo.coal))
   var violent = copy gentle
   start = gentle.train.vehicles[0].position
-  gentle.run(3000, hand: Hand { vehicle: 10, speed: 200_000 })
+  gentle.run(3000, hand: Hand { vehicle: 10, effort: 80 })
   expect gentle.partings() == []
   expect 500 < (gentle.train.vehicles[0].position - start) / coupling.millimeter < 700
 
-  violent.run(200, hand: Hand { vehicle: 10, speed: 9_000_000 })
+  violent.run(200, hand: Hand { vehicle: 10, effort: 1000 })
   expect violent.partings().has(10)
 }
 

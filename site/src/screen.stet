@@ -14,3 +14,8 @@ task follow_window {
     @window_width = Window.size().0
   }
 }
+
+// Where a pointer is, in the units of a drawing of the full width.
+pub fn point(event: PointerEvent) -> (F64, F64) {
+  (event.x * @width / event.width, event.y * @width / event.width)
+}

@@ -1,5 +1,6 @@
 // The railway that's on the page, and the loop that runs it.
 import ./camera { Camera }
+import ./grip { Grip, Touch }
 import ./rail { Rail, millimeters }
 import ./railway { Direction, Railway, Throttle }
 import ./scenes { Scene }
@@ -24,6 +25,8 @@ pub var chosen = scenes.star(:hills)
 pub live chosen_name = if @chosen == 0 { "Engine" } else { "Wagon {@chosen}" }
 live chosen_along = millimeters(@railway.train.vehicles[@chosen].position)
 
+pub var grip: Grip? = none
+
 // How far along the track the close-up is looking, in millimeters.
 var gaze = @chosen_along
 
@@ -46,8 +49,11 @@ task run_railway {
     owed += elapsed * @pace
     milliseconds = owed.floor().to_int_clamped()
     owed -= F64(milliseconds)
-    @railway.run(milliseconds)
-    @gaze = camera.glide(@gaze, @chosen_along, elapsed)
+    hand = @grip?.hand(@poses)
+    if milliseconds > 0 { @railway.run(milliseconds, hand: hand) }
+
+    // The close-up keeps still under a hand, or the pointer's place would run away with the wagon.
+    if @grip?.touch.picture != :closeup { @gaze = camera.glide(@gaze, @chosen_along, elapsed) }
   }
 }
 
@@ -61,12 +67,43 @@ pub fn open(next: Scene) {
 pub fn reset() { set_up(Railway(@railway.layout), @chosen) }
 
 fn set_up(take next: Railway, star: Int) {
-  @chosen = min(star, next.train.wagon_count())
+  choose(min(star, next.train.wagon_count()))
   @railway = next
   @gaze = @chosen_along
 }
 
-pub fn choose(number: Int) { @chosen = number }
+pub fn choose(number: Int) {
+  @chosen = number
+  @grip = none
+}
+
+pub fn grab(number: Int, touch: Touch) {
+  if @grip is some(held) and held.touch.pointer != touch.pointer { return }
+  @chosen = number
+  @grip = Grip(number, @poses, touch)
+}
+
+pub fn drag(touch: Touch) {
+  var moved = @grip else return
+  if not moved.follow(touch) { return }
+  @grip = moved
+
+  // A click that only chooses a wagon may wobble a little.
+  if moved.strain(@poses).abs() > 0.01 { @is_paused = false }
+}
+
+pub fn let_go(pointer: Int) {
+  if @grip?.touch.pointer == pointer { @grip = none }
+}
+
+// A button that's released in another window may never be reported.
+task let_go_on_leaving {
+  loop {
+    await Window.wait_for(["blur"])
+    @grip = none
+  }
+}
+
 pub fn toggle_pause() { @is_paused = not @is_paused }
 pub fn toggle_slow() { @is_slow = not @is_slow }
 

@@ -1,0 +1,40 @@
+// A pointer pulls a vehicle as if by an elastic band. The further ahead of it the pointer gets, the
+// harder it pulls.
+import ./rail { Pose }
+import ./railway { Hand }
+
+// The band is at full stretch when it spans this share of the picture.
+const full_stretch = 0.55
+
+pub type Picture = closeup | overview
+
+// Where a pointer is on the table. `span` is how many millimeters its picture shows across.
+pub data Touch { pointer: Int, picture: Picture, span: F64, place: Pose }
+
+pub type Grip {
+  pub readonly vehicle: Int,
+  pub readonly touch: Touch,
+  // How far to the right of its middle the vehicle was picked up.
+  offset: F64,
+}
+
+pub fn Grip.new(vehicle: Int, poses: [Pose], touch: Touch) -> Grip {
+  Grip { vehicle, touch, offset: touch.place.x - poses[vehicle].x }
+}
+
+// Follows its own pointer, and returns false for any other.
+pub fn Grip.follow(edit self, touch: Touch) -> Bool {
+  if touch.pointer != @touch.pointer { return false }
+  @touch = touch
+  true
+}
+
+// How far the band is stretched, from -1 for a full pull to the left, to 1.
+pub fn Grip.strain(self, poses: [Pose]) -> F64 {
+  lead = @touch.place.x - @offset - poses[@vehicle].x
+  (lead / (full_stretch * @touch.span)).clamp(-1.0, 1.0)
+}
+
+pub fn Grip.hand(self, poses: [Pose]) -> Hand {
+  Hand { vehicle: @vehicle, effort: (@strain(poses) * 1000.0).round().to_int_clamped(-1000, 1000) }
+}
