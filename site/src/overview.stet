@@ -2,34 +2,19 @@
 import ./band { Band }
 import ./grip { Touch }
 import ./mark { Mark }
-import ./rail { Pose }
+import ./plan { height, placement, x_of, y_of }
+import ./posts { Posts }
+import ./rail
 import ./screen
 import ./session
 import ./track
 
-const height = 164.0
-const margin = 22.0
 const grab_radius = 24.0
-
-// A track of no height is drawn at `floor`, and it rises by `lift` for each millimeter.
-const floor = 128.0
-const lift = 0.1
-
-live scale = (screen.width - 2.0 * margin) / F64(track.length)
-
-fn x_of(pose: Pose) -> F64 { (margin + pose.x * @scale).round_to(2) }
-fn y_of(pose: Pose) -> F64 { (floor - pose.height * lift).round_to(2) }
-
-// On a narrow screen the line is squeezed sideways, which makes its slopes steeper.
-fn placement(pose: Pose) -> Text {
-  degrees = -(pose.slope.tan() * lift / @scale).atan().to_degrees()
-  "translate({x_of(pose)} {y_of(pose)}) rotate({degrees.round_to(1)})"
-}
 
 fn touch(event: PointerEvent) -> Touch {
   (x, y) = screen.point(event)
-  place = Pose { x: (x - margin) / @scale, height: (floor - y) / lift }
-  Touch { pointer: event.id, picture: :overview, span: screen.width / @scale, place }
+  place = plan.place_at(x, y)
+  Touch { pointer: event.id, picture: :overview, span: screen.width / plan.scale, place }
 }
 
 // The wagons are small here, so a press takes the nearest one.
@@ -56,6 +41,8 @@ pub view Overview() {
   >
     <Spotlight/>
     <Line/>
+    <text class="hint" x="12" y="18">"The whole line. Pull the knobs to bend it."</text>
+    <Posts/>
     <SmallTrain/>
     if session.grip is some(held) and held.touch.picture == :overview {
       (hook, hand) = (session.poses[held.vehicle], held.touch.place)
@@ -70,7 +57,7 @@ pub view Overview() {
 
 // This lights the part of the line that the close-up shows.
 view Spotlight() {
-  live width = session.camera.span() * @scale
+  live width = session.camera.span() * plan.scale
 
   <rect
     class="spotlight"
@@ -109,7 +96,7 @@ view Line() {
 }
 
 view SmallTrain() {
-  live length = 80.0 * @scale
+  live length = 80.0 * plan.scale
 
   for number, pose in session.poses key number {
     <g

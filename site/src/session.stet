@@ -5,6 +5,7 @@ import ./rail { Rail, millimeters }
 import ./railway { Direction, Railway, Throttle }
 import ./scenes { Scene }
 import ./screen
+import ./track { Height, Post }
 
 // A hidden tab gets no frames, so a long gap counts as this many milliseconds.
 const longest_frame = 100.0
@@ -70,6 +71,12 @@ fn set_up(take next: Railway, star: Int) {
   choose(min(star, next.train.wagon_count()))
   @railway = next
   @gaze = @chosen_along
+}
+
+pub fn bend(post: Post, height: Height) {
+  if @track.heights[post] == height { return }
+  @railway.bend(post, height)
+  @scene = none
 }
 
 pub fn choose(number: Int) {

@@ -1,0 +1,27 @@
+// Where things go in the picture of the whole line.
+import ./rail { Pose }
+import ./screen
+import ./track
+
+pub const height = 164.0
+const margin = 22.0
+
+// A track of no height is drawn at `floor`, and it rises by `lift` for each millimeter.
+const floor = 130.0
+const lift = 0.1
+
+// How far across the picture a millimeter goes.
+pub live scale = (screen.width - 2.0 * margin) / F64(track.length)
+
+pub fn x_of(pose: Pose) -> F64 { (margin + pose.x * @scale).round_to(2) }
+pub fn y_of(pose: Pose) -> F64 { (floor - pose.height * lift).round_to(2) }
+
+pub fn place_at(x: F64, y: F64) -> Pose {
+  Pose { x: (x - margin) / @scale, height: (floor - y) / lift }
+}
+
+// On a narrow screen the line is squeezed sideways, which makes its slopes steeper.
+pub fn placement(pose: Pose) -> Text {
+  degrees = -(pose.slope.tan() * lift / @scale).atan().to_degrees()
+  "translate({x_of(pose)} {y_of(pose)}) rotate({degrees.round_to(1)})"
+}

@@ -1,0 +1,42 @@
+import test_tabs { BrowserTab, css, role, wait }
+import ./helpers { numbers, open_level_line }
+
+with test_tabs
+
+fn heights(tab: BrowserTab) -> List<Text> {
+  List.filled_by(5, n => tab.attribute("Height of post {n + 4}", "aria-valuenow") else "")
+}
+
+test "dragging a knob bends the track under the train, and picks up no wagon" {
+  tab = open_level_line()
+  tab.type("Chosen wagon", "1")
+
+  // The middle knob is under wagon 20, and a unit of the picture is 10 mm of height.
+  tab.point_at(css("#overview"), 600.0, 118.0)
+  tab.pointer_down()
+  tab.point_at(css("#overview"), 640.0, 68.0)
+  expect tab.count(css(".band")) == 0 and tab.texts(css("#chosen")) == ["Wagon 1"]
+  tab.pointer_up()
+  tab.point_at(css("#overview"), 600.0, 74.0)
+  expect heights(tab) == ["300", "450", "800", "450", "300"]
+  expect numbers(tab, "#overview [data-vehicle='20']", "transform")[1].is_near(50.0, 0.5)
+  expect tab.has_text(role(:status), "your own")
+}
+
+test "a hump that's made with the keys stretches the train, a dip bunches it, and Reset keeps them" {
+  (key, level, state) = each(("up", "500", "stretched"), ("down", "100", "bunched"))
+  tab = open_level_line()
+  for _ in 0..4 { tab.press_in("Height of post 6", key) }
+
+  tab.click("Reset")
+  wait(100ms)
+  expect heights(tab) == ["300", "300", level, "300", "300"]
+  expect tab.texts(css("#closeup [data-coupling='21'] .tag")) == [state]
+}
+
+test "a post goes no lower than the table" {
+  tab = open_level_line()
+  for _ in 0..8 { tab.press_in("Height of post 4", "down") }
+
+  expect heights(tab)[0] == "0"
+}
