@@ -5,6 +5,7 @@ import ./overview { Overview }
 import ./scenes { Scene }
 import ./session
 import ./toolbar { Toolbar }
+import ./yard { Yard }
 
 view Page() {
   <main class="light">
@@ -20,6 +21,7 @@ view Page() {
     </section>
     <div class="bench">
       <Chart/>
+      <Yard/>
     </div>
   </main>
 }

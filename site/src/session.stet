@@ -1,11 +1,13 @@
 // The railway that's on the page, and the loop that runs it.
 import ./camera { Camera }
+import ./coupling { Play }
 import ./grip { Grip, Touch }
 import ./rail { Rail, millimeters }
-import ./railway { Direction, Railway, Throttle }
+import ./railway { Direction, Layout, Railway, Throttle }
 import ./scenes { Scene }
 import ./screen
 import ./track { Height, Post }
+import ./vehicle { Cargo }
 
 // A hidden tab gets no frames, so a long gap counts as this many milliseconds.
 const longest_frame = 100.0
@@ -77,6 +79,31 @@ pub fn bend(post: Post, height: Height) {
   if @track.heights[post] == height { return }
   @railway.bend(post, height)
   @scene = none
+}
+
+// Loads the wagons from one number to another, which may be in either order.
+pub fn load(from: Int, to: Int, cargo: Cargo) {
+  for wagon in 1..=@railway.train.wagon_count() {
+    if min(from, to) <= wagon <= max(from, to) { @railway.load(wagon, cargo) }
+  }
+
+  @scene = none
+}
+
+// Any wagons that are added carry `cargo`.
+pub fn set_length(wagons: Size, cargo: Cargo) {
+  layout = @railway.layout
+  rebuild(Layout {
+    ..layout,
+    loads: List.filled_by(wagons, index => layout.loads.get(index) else cargo),
+  })
+}
+
+pub fn set_play(play: Play) { rebuild(Layout { ..@railway.layout, play }) }
+
+fn rebuild(take layout: Layout) {
+  @scene = none
+  set_up(Railway(layout), @chosen)
 }
 
 pub fn choose(number: Int) {

@@ -3,13 +3,15 @@ import ./vehicle { Body, Cargo }
 
 const wheel_radius = 7.0
 
-pub view Bodywork(body: Body, number: Int) {
+pub view Bodywork(body: Body, number: Int? = none) {
   match body {
     :engine => <Engine/>
     :wagon(cargo) => {
       <Wagon cargo={cargo}/>
-      <rect class="plate" x="-8" y="-29" width="16" height="10" rx="2"/>
-      <text y="-21.2">"{number}"</text>
+      if number is some(shown) {
+        <rect class="plate" x="-8" y="-29" width="16" height="10" rx="2"/>
+        <text y="-21.2">"{shown}"</text>
+      }
     }
   }
   <rect class="iron" x="-36" y="-17" width="72" height="5.5" rx="1.5"/>

@@ -1,0 +1,52 @@
+import test_tabs { BrowserTab, css, wait }
+import ./helpers { open_level_line, place }
+
+with test_tabs
+
+fn drawn_loads(tab: BrowserTab, picture: Str, wagons: [Int]) -> List<Text> {
+  wagons.map(n => tab.attribute(css("{picture} [data-vehicle='{n}']"), "data-body") else "")
+}
+
+test "a train can be cut to one wagon, and made up to sixty with the load that's picked" {
+  tab = open_level_line()
+  tab.type("Wagons", "1")
+  wait(200ms)
+  expect tab.count(css("#overview .vehicle")) == 2 and tab.texts(css("#chosen")) == ["Wagon 1"]
+
+  tab.click("Oil 160 g")
+  tab.type("Wagons", "60")
+  wait(200ms)
+  expect drawn_loads(tab, "#overview", [1, 2, 60]) == ["empty", "oil", "oil"]
+  expect tab.texts(css(".sliders b")) == ["60", "10 mm"] and tab.count(css(".tiles button")) == 60
+}
+
+test "a click loads one wagon, and Load all loads the rest" {
+  tab = open_level_line()
+  tab.click("Timber 120 g")
+  tab.click("Wagon 20: empty")
+  expect drawn_loads(tab, "#closeup", [19, 20, 21]) == ["empty", "timber", "coal"]
+  tab.click("Load all")
+  expect tab.count(css("#overview [data-body=timber]")) == 40
+}
+
+test "a sweep loads every wagon that it passes, and ends when the button comes up" {
+  tab = open_level_line()
+  tab.hover("Wagon 9: empty")
+  tab.pointer_down()
+  tab.point_at("Wagon 5: empty", 5.0, 5.0)
+  tab.pointer_up()
+  tab.hover("Wagon 2: empty")
+  expect drawn_loads(tab, "#overview", [2, 4, 5, 7, 9, 10])
+    == ["empty", "empty", "coal", "coal", "coal", "empty"]
+}
+
+test "a bump reaches the tail sooner with no free play" {
+  (setting, has_arrived) = each(("0", true), ("16", false))
+  tab = open_level_line()
+  tab.type("Free play", setting)
+  tab.type("Chosen wagon", "0")
+  tail = place(tab, 40)
+  tab.click("Nudge left")
+  wait(900ms)
+  expect (place(tab, 40) < tail) == has_arrived
+}
