@@ -14,16 +14,17 @@ test "the tally counts every coupling once, as the whole line marks it" {
   }
 }
 
-// The engine (160 g) meets a coal wagon (200 g) at 0.6 m/s, through a spring of 500 N/m. The peak
-// is 0.6 * sqrt(500 * 0.0889), or 4.0 N, and damping takes a little off. It bites after 8 ms, and
-// is over 3 N from about 19 ms to 38, which touches the first two samples.
+// The engine (160 g) meets an oil wagon (160 g) at 0.6 m/s, through a spring of 500 N/m. The peak
+// is 0.6 * sqrt(500 * 0.08), or 3.8 N, and damping takes a little off. It bites after 10 ms, and is
+// over 3 N from about 22 ms to 38, which is within the second sample.
 test "the first jolt is drawn in the first row, in the darkest ink, and is the hardest pull" {
   tab = open_page()
+  tab.click("There and back")
   wait(800ms)
   darkest = numbers(tab, ".paper g:first-child [data-state=stretched][data-shade='4']", "d")
-  expect darkest[..3] == [0.0, 1.0, 40.0]
-  expect tab.texts(css("#hardest")) == ["Hardest pull: 3.9 N (parts above 6.0 N)"]
-  expect tab.attribute(css(".paper"), "viewBox") == "-8000 0.5 8000 52"
+  expect darkest[..3] == [20.0, 1.0, 40.0]
+  expect tab.texts(css("#hardest")) == ["Hardest pull: 3.7 N (parts above 6.0 N)"]
+  expect tab.attribute(css(".paper"), "viewBox") == "-8000 0.5 8000 36"
 }
 
 test "the paper scrolls left by a second each second" {

@@ -15,13 +15,13 @@ test "each coupling in sight has one word, which agrees with its pin and with th
       seen.add(word)
       expect tab.attribute(css("#overview [data-coupling='{n}'] .mark"), "data-state") == word
 
-      // This scene's couplings slide 5 mm each way.
+      // This scene's couplings slide 7 mm each way.
       slide =
         numbers(tab, "{near} .pin", "transform")[0] - numbers(tab, "{near} .loop", "transform")[0]
       match word {
-        "stretched" => expect slide == 5.0
-        "bunched" => expect slide == -5.0
-        else => expect word == "slack" and slide.abs() <= 5.0
+        "stretched" => expect slide == 7.0
+        "bunched" => expect slide == -7.0
+        else => expect word == "slack" and slide.abs() <= 7.0
       }
     }
   }

@@ -5,6 +5,7 @@ import ./vehicle { Cargo }
 
 pub table Scene | title: Str {
   hills         | "Over the hills"
+  bounce        | "There and back"
   starting      | "Starting freight"
   echo          | "Heavy tail"
   runaway       | "Run-in"
@@ -12,7 +13,8 @@ pub table Scene | title: Str {
 }
 
 pub table caption(scene: Scene) -> Str {
-  :hills    => "The train hangs stretched over the hump and lies bunched in the dip, and a nudge runs through both."
+  :hills    => "The train hangs stretched over the humps and bunches in the dips. A nudge runs through it all."
+  :bounce   => "With every load the same, the bump goes out as a pull and comes back as a push."
   :starting => "The engine picks up its sixty wagons one at a time. That's the ripple of bangs."
   :echo     => "Where the empties meet the coal, part of the bump goes on and part bounces back."
   :runaway  => "The front slows on the climb while the tail is still falling, so the slack runs in."
@@ -23,7 +25,7 @@ pub table caption(scene: Scene) -> Str {
 pub fn open(scene: Scene) -> Railway {
   var railway = Railway(layout(scene))
   match scene {
-    :hills | :echo => railway.nudge(0, :left)
+    :hills | :bounce | :echo => railway.nudge(0, :left)
     :starting => railway.throttle = :ahead
     :runaway => {}
     :snatch => railway.snatch(0)
@@ -34,20 +36,21 @@ pub fn open(scene: Scene) -> Railway {
 
 // The vehicle that's most worth watching.
 pub table star(scene: Scene) -> Int {
-  :hills or :starting => 3
-  :echo               => 20
-  :runaway            => 12
-  :snatch             => 0
+  :hills or :bounce or :starting => 3
+  :echo                          => 20
+  :runaway                       => 12
+  :snatch                        => 0
 }
 
 fn layout(scene: Scene) -> Layout {
   match scene {
     :hills => Layout {
-      track: Track.through([620, 380, 260, 260, 260, 480, 300, 160, 380, 700, 820]),
-      loads: mixed_loads(52),
-      play: 10,
-      middle: 5100,
+      track: Track.through([620, 380, 240, 260, 460, 320, 460, 260, 240, 480, 760]),
+      loads: in_blocks([(4, :oil), (40, :timber), (4, :oil), (4, :coal)]),
+      play: 14,
+      middle: 5000,
     }
+    :bounce => Layout { track: plain(), loads: in_blocks([(36, :oil)]), play: 12, middle: 5000 }
     :starting => Layout {
       track: plain(),
       loads: mixed_loads(60),
@@ -57,7 +60,7 @@ fn layout(scene: Scene) -> Layout {
     }
     :echo => Layout {
       track: plain(),
-      loads: List.filled(20, Cargo.empty) + List.filled(20, Cargo.coal),
+      loads: in_blocks([(20, :empty), (20, :coal)]),
       play: 10,
       middle: 5000,
     }
@@ -78,8 +81,12 @@ fn layout(scene: Scene) -> Layout {
 
 fn plain() -> Track { Track.through(List.filled(track.post_count, 300)) }
 
+fn in_blocks(blocks: [(Size, Cargo)]) -> List<Cargo> {
+  blocks.flat_map(((count, cargo)) => List.filled(count, cargo))
+}
+
 // Short runs of each load, in an order that keeps neighbors close in weight so that a bump carries.
-pub fn mixed_loads(count: Size) -> List<Cargo> {
+fn mixed_loads(count: Size) -> List<Cargo> {
   pattern: List<Cargo> = [:coal, :coal, :oil, :oil, :timber, :timber, :timber, :oil, :oil, :coal]
   List.filled_by(count, index => pattern[index % pattern.size])
 }

@@ -3,15 +3,24 @@ import ./coupling { State }
 fn state_of(railway: Railway, number: Int) -> State { railway.train.coupling(number).state() }
 
 test "only the breakaway parts its train" {
-  scene = each(Scene.hills, Scene.starting, Scene.echo, Scene.runaway)
+  scene = each(Scene.hills, Scene.bounce, Scene.starting, Scene.echo, Scene.runaway)
   var railway = open(scene)
   railway.run(20_000)
   expect not railway.recorder.has_seen_parting
 }
 
-test "over the hills, the train is stretched on the hump and bunched in the dip" {
+test "over the hills, the train is stretched on the humps and bunched in the dips" {
   railway = open(:hills)
-  expect [3, 25, 45].map(n => state_of(railway, n)) == [:slack, :stretched, :bunched]
+  expect [1, 16, 26, 36].map(n => state_of(railway, n))
+    == [:bunched, :stretched, :bunched, :stretched]
+}
+
+test "there and back, the first coupling is pulled and then, much later, pushed" {
+  var railway = open(:bounce)
+  while state_of(railway, 1) != :stretched { railway.run(1) }
+  expect railway.recorder.time < 20
+  while state_of(railway, 1) != :bunched { railway.run(1) }
+  expect 2000 < railway.recorder.time < 4000
 }
 
 test "the starting freight's wagons set off one at a time" {
