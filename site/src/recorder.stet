@@ -53,6 +53,10 @@ pub fn Recorder.new(couplings: Size) -> Recorder {
 // How far a bang has faded, from 0 to 1.
 pub fn Recorder.age(self, bang: Bang) -> F64 { min(1.0, F64(@time - bang.time) / F64(bang_time)) }
 
+pub fn Recorder.loudest_after(self, time: Int) -> Bang? {
+  @bangs.filter(bang => bang.time > time).max_by(bang => bang.speed)
+}
+
 // Records one millisecond.
 pub fn Recorder.observe(edit self, couplings: [Coupling]) {
   require couplings.size == @pens.size

@@ -51,3 +51,10 @@ test "a coupling bangs once as it bites, unless it bites gently" {
   watch(edit recorder, [loose, loose], 200)
   expect recorder.bangs == []
 }
+
+test "the bang to sound is the loudest that hasn't been heard" {
+  var recorder = Recorder(2)
+  watch(edit recorder, [drawn_out(6, speed: 500_000), loose], 1)
+  watch(edit recorder, [loose, drawn_out(6, speed: 100_000)], 1)
+  expect [0, 1, 2].map(time => recorder.loudest_after(time)?.coupling) == [some(1), some(2), none]
+}

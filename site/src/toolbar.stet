@@ -2,6 +2,7 @@
 import icons { Icon }
 import ./railway { Throttle }
 import ./session
+import ./sound
 
 pub view Toolbar() {
   <div class="toolbar">
@@ -56,6 +57,9 @@ view Playback() {
     </button>
     <button class="ghost" aria-pressed={session.is_slow} on.click={session.toggle_slow()}>
       <Icon name={icons.snail}/>"Slow"
+    </button>
+    <button class="ghost" aria-pressed={sound.is_on} on.click={sound.toggle()}>
+      <Icon name={if sound.is_on { icons.volume_2 } else { icons.volume_x }}/>"Sound"
     </button>
     <button class="ghost" on.click={session.reset()}><Icon name={icons.rotate_ccw}/>"Reset"</button>
   </div>
