@@ -58,3 +58,4 @@ h2 { font-size: 1.05rem }
 }
 
 .hint { fill: #2c4423; font-size: 12px; pointer-events: none }
+.toast { overflow-wrap: anywhere }

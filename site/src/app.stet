@@ -1,4 +1,5 @@
 // A toy freight train whose couplings have free play.
+import widgets/toasts
 import ./chart { Chart }
 import ./closeup { CloseUp }
 import ./overview { Overview }
@@ -23,6 +24,7 @@ view Page() {
       <Chart/>
       <Yard/>
     </div>
+    <toasts.ToastList/>
   </main>
 }
 

@@ -1,7 +1,7 @@
 // The whole toy: a track, the train on it, the engine's throttle and the chart recorder.
 import ./coupling { Play, newton }
 import ./recorder { Recorder }
-import ./track { Height, Post, Track }
+import ./track { Distance, Height, Post, Track }
 import ./train { Loads, Train }
 import ./vehicle { Cargo, Drive }
 
@@ -28,7 +28,13 @@ pub table Throttle | label: Str | direction: Direction? {
 }
 
 // All that's needed to set the toy up. `Train.new` explains the last two fields.
-pub data Layout { track: Track, loads: Loads, play: Play, middle: Int, is_closed_up: Bool = false }
+pub data Layout {
+  track: Track,
+  loads: Loads,
+  play: Play,
+  middle: Distance,
+  is_closed_up: Bool = false,
+}
 
 // A hand that's holding a vehicle, with an effort in thousandths. That's negative to the left.
 pub data Hand { vehicle: Int, effort: Int } where -1000 <= effort <= 1000

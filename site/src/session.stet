@@ -101,7 +101,7 @@ pub fn set_length(wagons: Size, cargo: Cargo) {
 
 pub fn set_play(play: Play) { rebuild(Layout { ..@railway.layout, play }) }
 
-fn rebuild(take layout: Layout) {
+pub fn rebuild(take layout: Layout) {
   @scene = none
   set_up(Railway(layout), @chosen)
 }

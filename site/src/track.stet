@@ -8,6 +8,7 @@ pub const length = (post_count - 1) * span
 pub const max_height = 1000
 pub const max_rise = 350
 
+pub type Distance = Int where 0 <= it <= length
 pub type Height = Int where 0 <= it <= max_height
 pub type Post = Int where 0 <= it < post_count
 
@@ -45,9 +46,7 @@ fn within(height: Height, reach: Size, anchor: Height) -> Height {
 
 // How steeply the track climbs to the right, in millionths, at `along` millimeters from its left
 // end. Between two posts it follows a cubic curve.
-pub fn Track.grade(self, along: Int) -> Int {
-  require 0 <= along <= length
-
+pub fn Track.grade(self, along: Distance) -> Int {
   post = min(along / span, post_count - 2)
   (done, left) = (along - post * span, (post + 1) * span - along)
   between = 6 * @rise_after(post) * done * left

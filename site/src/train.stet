@@ -3,7 +3,7 @@
 // The engine is vehicle 0, at the left, and the wagons are numbered from 1 behind it. Coupling n
 // joins wagon n to the vehicle ahead of it.
 import ./coupling { Coupling, Play, millimeter }
-import ./track { Track }
+import ./track { Distance, Track }
 import ./vehicle { Cargo, Drive, Vehicle }
 
 pub const max_wagons = 60
@@ -28,7 +28,7 @@ pub type Train {
 
 // Stands a train with its middle `middle` millimeters along the track, or as near there as it fits.
 // Its couplings are in the middle of their play, or at the inner end if it `is_closed_up`.
-pub fn Train.new(loads: Loads, play: Play, middle: Int, is_closed_up: Bool = false) -> Train {
+pub fn Train.new(loads: Loads, play: Play, middle: Distance, is_closed_up: Bool = false) -> Train {
   spacing = if is_closed_up { pitch - coupling.leeway(play) } else { pitch }
   reach = loads.size * spacing
   leftmost = vehicle.first_position + pitch

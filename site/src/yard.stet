@@ -1,6 +1,7 @@
 // Where the train is made up: its length, its free play and its loads.
 import ./coupling
 import ./session
+import ./sharing { ShareButton }
 import ./stock { Bodywork, Wheels }
 import ./train
 import ./vehicle { Cargo }
@@ -14,6 +15,7 @@ pub view Yard() {
   <section class="panel" aria-labelledby="yard-title">
     <header>
       <h2 id="yard-title">"Make up the train"</h2>
+      <ShareButton/>
     </header>
     <div class="sliders">
       <label for="wagons">"Wagons"</label>

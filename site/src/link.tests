@@ -1,0 +1,42 @@
+import ./track { Post }
+
+const hump = "0.0.0.0.100.200.100.0.0.0.0"
+
+test "any layout reads back the same" (
+  bends: List<(Post, Height)>,
+  loads: Loads,
+  play: Play,
+  middle: Distance,
+  is_closed_up: Bool,
+) {
+  var layout = Layout { track: Track.level(), loads, play, middle, is_closed_up }
+  for (post, height) in bends { layout.track.bend(post, height) }
+
+  expect parse(write(layout)) == layout
+}
+
+test "a link that has been shared keeps its meaning" {
+  expect parse("{hump}-cote-10-5000-even") == Layout {
+    track: Track.through([0, 0, 0, 0, 100, 200, 100, 0, 0, 0, 0]),
+    loads: [:coal, :oil, :timber, :empty],
+    play: 10,
+    middle: 5000,
+  }
+}
+
+test "a code that's cut short or out of range is refused" {
+  too_many = "c".repeat(61)
+  for rest in [
+    "",
+    "c-10-5000-ev",
+    "-10-5000-even",
+    "{too_many}-10-5000-even",
+    "x-10-5000-even",
+    "c-17-5000-even",
+    "c-10-10001-even",
+  ] {
+    expect parse("{hump}-{rest}") is none
+  }
+
+  expect parse("{each("0.0", "{hump}.0", "1001.0.0.0.0.0.0.0.0.0.0")}-c-10-5000-even") is none
+}
