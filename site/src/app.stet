@@ -2,6 +2,8 @@
 import widgets/toasts
 import ./chart { Chart }
 import ./closeup { CloseUp }
+import ./guide { Guide }
+import ./keys
 import ./overview { Overview }
 import ./scenes { Scene }
 import ./session
@@ -9,7 +11,7 @@ import ./toolbar { Toolbar }
 import ./yard { Yard }
 
 view Page() {
-  <main class="light">
+  <main class="light" on.keydown={keys.press(event)}>
     <header>
       <h1>"Slack in a Freight Train"</h1>
       <SceneButtons/>
@@ -23,6 +25,7 @@ view Page() {
     <div class="bench">
       <Chart/>
       <Yard/>
+      <Guide/>
     </div>
     <toasts.ToastList/>
   </main>

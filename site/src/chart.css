@@ -15,7 +15,6 @@ footer b { color: var(--ink) }
 
 .tally { display: flex; flex-wrap: wrap; gap: 0 12px; margin: 0; padding: 0; font-size: 0.8rem }
 .tally li { display: block; white-space: nowrap }
-.tally svg { display: inline; vertical-align: -3px }
 .tally b { display: inline-block; min-width: 2.2ch; text-align: right }
 
 .rule { fill: none; stroke: #e9dfc8 }

@@ -1,6 +1,6 @@
 // The recorder's paper. Time runs from left to right, and each coupling has a row.
 import ./coupling { State }
-import ./mark { Mark }
+import ./mark { MarkIcon }
 import ./recorder { Ink, Sheet }
 import ./screen
 import ./session
@@ -47,7 +47,7 @@ view Tally() {
   <ul class="tally" aria-label="Couplings">
     for state in State.all {
       <li>
-        <svg viewBox="-6 -6 12 12" width="15" aria-hidden="true"><Mark state={state}/></svg>
+        <MarkIcon state={state}/>
         <b>"{session.couplings.count(it => it.state() == state)}"</b>
         " {state.name}"
       </li>

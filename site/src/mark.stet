@@ -11,3 +11,8 @@ table outline(state: State) -> Str {
 pub view Mark(state: State) {
   <path class="mark" data-state={state.name} d={outline(state)}/>
 }
+
+// A mark to put in a line of text.
+pub view MarkIcon(state: State) {
+  <svg viewBox="-6 -6 12 12" width="15" aria-hidden="true"><Mark state={state}/></svg>
+}
