@@ -30,7 +30,7 @@ main {
   display: grid;
   grid-template-columns: minmax(0, 1fr);
   gap: 10px;
-  max-width: 1560px;
+  max-width: 1440px;
   margin: 0 auto;
   padding: 8px clamp(8px, 2vw, 24px) 24px;
 }
@@ -49,13 +49,13 @@ main {
   -webkit-user-select: none;
 }
 
+h1, h2, p, dl { margin: 0 }
 h2 { font-size: 1.05rem }
 
 .bench { display: grid; grid-template-columns: minmax(0, 1fr); gap: 10px }
 
-@media (min-width: 980px) {
+@media (min-width: 1140px) {
   .bench { grid-template-columns: 67% minmax(0, 1fr) }
 }
 
-.hint { fill: #2c4423; font-size: 12px; pointer-events: none }
 .toast { overflow-wrap: anywhere }

@@ -7,5 +7,16 @@ header { display: flex; flex-wrap: wrap; align-items: center; justify-content: s
 .caption { min-height: 1lh; margin: -8px 0 -2px }
 .caption b { color: var(--state) }
 
+.hints {
+  display: flex;
+  flex-wrap: wrap;
+  justify-content: center;
+  gap: 0 48px;
+  padding: 1px 8px;
+  background: #23614b;
+  color: white;
+  font-size: 0.8rem;
+}
+
 @media (max-width: 860px) { .caption { min-height: 2lh; margin-top: 0 } }
 @media (max-width: 440px) { .caption { min-height: 3lh } }

@@ -19,6 +19,10 @@ view Page() {
     <Caption/>
     <section class="panel" aria-label="The railway">
       <CloseUp/>
+      <p class="hints">
+        <span>"↑ Drag any wagon. Yank it hard, and the train parts."</span>
+        <span>"↓ This is the whole line. Pull its knobs to bend it."</span>
+      </p>
       <Overview/>
       <Toolbar/>
     </section>

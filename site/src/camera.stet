@@ -31,9 +31,10 @@ pub fn Camera.new(rail: Rail, along: F64, width: F64) -> Camera {
 }
 
 // Moves the camera's aim toward its subject. It lags a little, so that a jolt moves the wagon and
-// not the picture.
+// not the picture, but it hurries after a wagon that's getting away.
 pub fn glide(aim: F64, subject: F64, milliseconds: F64) -> F64 {
-  subject + (aim - subject) * (-milliseconds / 200.0).exp()
+  lag = max(60.0, 250.0 - 2.0 * (aim - subject).abs())
+  subject + (aim - subject) * (-milliseconds / lag).exp()
 }
 
 // The SVG transform from the table's millimeters to the picture.

@@ -1,5 +1,4 @@
 svg {
-  border-bottom: 1px solid var(--edge);
   background: linear-gradient(#c9e3ee, #f3f4e2);
   touch-action: pan-y;
 }

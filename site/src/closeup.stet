@@ -88,9 +88,6 @@ pub view CloseUp() {
         />
       }
     </g>
-    <text class="hint" x="12" y={camera.height - 10.0}>
-      "Drag any wagon. Yank it hard and the train parts."
-    </text>
   </svg>
 }
 

@@ -41,7 +41,6 @@ pub view Overview() {
   >
     <Spotlight/>
     <Line/>
-    <text class="hint" x="12" y="18">"The whole line. Pull the knobs to bend it."</text>
     <Posts/>
     <SmallTrain/>
     if session.grip is some(held) and held.touch.picture == :overview {
@@ -114,7 +113,7 @@ view SmallTrain() {
   for index, coupling in session.couplings key index {
     <g
       data-coupling={index + 1}
-      transform="{placement(rail.at_coupling(session.poses, index + 1))} translate(0 -17) scale({min(1.0, @length / 8.0)})"
+      transform="{placement(rail.at_coupling(session.poses, index + 1))} translate(0 -17) scale({min(1.0, @length / 8.0)} 1)"
     >
       <Mark state={coupling.state()}/>
     </g>

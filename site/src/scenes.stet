@@ -45,7 +45,7 @@ pub table star(scene: Scene) -> Int {
 fn layout(scene: Scene) -> Layout {
   match scene {
     :hills => Layout {
-      track: Track.through([620, 380, 240, 260, 460, 320, 460, 260, 240, 480, 760]),
+      track: Track.through([620, 380, 240, 260, 470, 260, 470, 260, 240, 480, 760]),
       loads: in_blocks([(4, :oil), (40, :timber), (4, :oil), (4, :coal)]),
       play: 14,
       middle: 5000,

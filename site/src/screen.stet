@@ -6,7 +6,7 @@ var window_width = Window.size().0
 pub live width = F64(@window_width.clamp(420, 1200))
 
 // This matches the breakpoint in style.css.
-pub live has_two_columns = @window_width >= 980
+pub live has_two_columns = @window_width >= 1140
 
 task follow_window {
   loop {

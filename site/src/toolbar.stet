@@ -8,7 +8,7 @@ pub view Toolbar() {
   <div class="toolbar">
     <Knocks/>
     <div class="group">
-      <span id="throttle">"Engine"</span>
+      <span id="throttle">"Throttle"</span>
       <div class="segmented" role="group" aria-labelledby="throttle">
         for setting in Throttle.all {
           <button

@@ -33,7 +33,7 @@ footer { color: var(--muted-foreground); font-size: 0.78rem }
 }
 .tiles button[data-body="coal"] { color: white }
 
-@media (max-width: 979px) {
+@media (max-width: 1139px) {
   section { gap: 10px }
   .sliders input { height: 34px }
   .tiles { grid-template: none / repeat(10, minmax(0, 1fr)); grid-auto-rows: 30px; gap: 3px }

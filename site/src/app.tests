@@ -1,0 +1,35 @@
+import test_tabs { css, open_blank_tab, wait }
+import ./helpers { open_page, place }
+
+with test_tabs
+
+test "the page fits a phone and a tablet, and its caption never pushes the train about" {
+  tab = open_page()
+  tab.resize(each(360, 700, 1000, 1140), 800)
+  wait(200ms)
+  top = tab.bounding_box(css("#closeup")).y
+  tab.click("Breakaway")
+  expect tab.bounding_box(css("#closeup")).y == top
+  wait(300ms)
+  expect tab.count(css(".caption b")) == 1 and tab.bounding_box(css("#closeup")).y == top
+  expect not tab.overflows_horizontally(css("html, .panel"))
+}
+
+test "for someone who has asked for less motion, the train waits for Play" {
+  tab = open_blank_tab()
+  tab.set_reduced_motion(true)
+  tab.visit("/")
+  start = place(tab, 0)
+  wait(300ms)
+  expect place(tab, 0) == start
+  tab.click("Play")
+  wait(300ms)
+  expect place(tab, 0) < start
+}
+
+test "nothing that's pressed at random breaks the page" {
+  set_time_limit(120s)
+  tab = open_page()
+  tab.set_frame_rate(2)
+  tab.run_random_steps(40)
+}
