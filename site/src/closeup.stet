@@ -74,7 +74,7 @@ pub view CloseUp() {
       }
       for bang in session.railway.recorder.bangs key (bang.coupling, bang.time) {
         if @in_sight.has(bang.coupling) {
-          <g transform={placement(rail.at_coupling(session.poses, bang.coupling))}>
+          <g transform={placement(session.coupling_poses[bang.coupling - 1])}>
             <Burst bang={bang} age={session.railway.recorder.age(bang)}/>
           </g>
         }

@@ -113,7 +113,7 @@ view SmallTrain() {
   for index, coupling in session.couplings key index {
     <g
       data-coupling={index + 1}
-      transform="{placement(rail.at_coupling(session.poses, index + 1))} translate(0 -17) scale({min(1.0, @length / 8.0)} 1)"
+      transform="{placement(session.coupling_poses[index])} translate(0 -17) scale({min(1.0, @length / 8.0)} 1)"
     >
       <Mark state={coupling.state()}/>
     </g>

@@ -2,7 +2,7 @@
 // wagons feel, so they roll down the hills that are shown.
 import ./coupling { millimeter }
 import ./track { Track }
-import ./train { Train }
+import ./train { Train, pitch }
 
 // The millimeters of track between one point of the rail and the next.
 const spacing = 20
@@ -62,9 +62,10 @@ pub fn Rail.poses(self, train: Train) -> List<Pose> {
 
 pub fn millimeters(nanometers: Int) -> F64 { F64(nanometers) / F64(millimeter) }
 
-// The place halfway between a coupling's two vehicles.
-pub fn at_coupling(poses: [Pose], number: Int) -> Pose {
-  poses[number - 1].toward(poses[number], 0.5)
+// A coupling is halfway between its two vehicles. If they're far apart, it goes with the one ahead.
+pub fn Rail.at_coupling(self, train: Train, number: Int) -> Pose {
+  (ahead, behind) = (train.vehicles[number - 1].position, train.vehicles[number].position)
+  @at(millimeters(ahead + min((behind - ahead) / 2, pitch)))
 }
 
 // The number of the vehicle that's nearest to `x`.

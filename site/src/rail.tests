@@ -20,3 +20,10 @@ test "the rail rests on every post, and wagons are drawn in order" (bends: List<
     expect nearest(poses, poses[n].x - 30.0) == n
   }
 }
+
+test "a parted coupling stays on the rail, just behind the vehicle that ran away" {
+  var train = Train([:coal], 10, 5050)
+  train.knock(0, -2000 * millimeter)
+  train.step(Track.level(), [])
+  expect Rail(Track.level()).at_coupling(train, 1).x.is_near(3100.0, 0.01)
+}

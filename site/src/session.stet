@@ -38,6 +38,10 @@ pub live track = @railway.layout.track
 pub live rail = Rail(@track)
 pub live poses = @rail.poses(@railway.train)
 pub live bodies = @railway.train.vehicles.map(vehicle => vehicle.body)
+
+pub live coupling_poses =
+  List.filled_by(@couplings.size, index => @rail.at_coupling(@railway.train, index + 1))
+
 pub live couplings = @railway.train.couplings()
 
 live pace = if @is_paused { 0.0 } else if @is_slow { slow_pace } else { 1.0 }
