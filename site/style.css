@@ -5,13 +5,11 @@
 :root {
   --font-heading: "Iowan Old Style", "Palatino Linotype", Georgia, "Liberation Serif", serif;
   --spacing: 3.5px;
-  --background: #f4eddd;
   --paper: #fffcf4;
   --edge: #dccfb2;
   --ink: #2d2a26;
   --sky: #e3f0ee;
   --grass: #a9c487;
-  --wood: #b98a55;
 }
 
 /* Each state and each load has one color, wherever it's drawn. */
@@ -25,6 +23,8 @@
 [data-body="timber"] { --paint: #a9713a }
 [data-body="oil"] { --paint: #e2b23a }
 [data-body="coal"] { --paint: #4b4f58 }
+
+html, body { background: #f4eddd }
 
 main {
   display: grid;

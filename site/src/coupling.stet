@@ -69,5 +69,8 @@ fn spring(travel: Int, speed: Int) -> Int { travel / 2 + speed / 8 }
 // Whether it will be parted a moment from now. A hard pull parts it, and like a knuckle coupler it
 // latches again when its halves are pushed together.
 pub fn Coupling.will_be_parted(self) -> Bool {
+  // Only a stretched coupling ever gives way.
+  claim if result { @state() is :stretched | :parted }
+
   if @is_parted { @extension > 0 } else { @force() > strength }
 }

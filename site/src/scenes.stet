@@ -13,7 +13,7 @@ pub table Scene | title: Str {
 }
 
 pub table caption(scene: Scene) -> Str {
-  :hills    => "The train hangs stretched over the humps and bunches in the dips. A nudge runs through it all."
+  :hills    => "The train starts out stretched over the humps and bunched in the dips. A nudge runs through it all."
   :bounce   => "With every load the same, the bump goes out as a pull and comes back as a push."
   :starting => "The engine picks up its sixty wagons one at a time. That's the ripple of bangs."
   :echo     => "Where the empties meet the coal, part of the bump goes on and part bounces back."

@@ -79,21 +79,30 @@ pub fn Train.step(edit self, track: Track, drives: [Drive]) {
   claim @vehicles.size == old @vehicles.size
   claim every n in 0..@vehicles.size { @vehicles[n].body == (old @vehicles)[n].body }
 
+  // Nothing stirs a standing vehicle through a loose coupling.
+  claim every n in 0..@vehicles.size {
+    if is_left_alone(old self, n, drives) and (old @vehicles)[n].speed_after(0, track) == 0 {
+      @vehicles[n].position == (old @vehicles)[n].position
+    }
+  }
+
+  // No coupling is left holding more than it can bear.
+  claim every n in 1..@vehicles.size { @coupling(n).force() <= coupling.strength }
+
   speeds = List.filled_by(@vehicles.size, n => @next_speed(n, track, drives))
   for n, speed in speeds { @roll(n, speed) }
-  for n in 1..=@wagon_count() { @parted[n - 1] = @coupling(n).will_be_parted() }
+  for n in 1..=@wagon_count() {
+    invariant every done in 1..n { @coupling(done).force() <= coupling.strength }
+
+    @parted[n - 1] = @coupling(n).will_be_parted()
+  }
 }
 
 fn Train.next_speed(self, number: Int, track: Track, drives: [Drive]) -> Int {
   require 0 <= number <= @wagon_count()
 
-  // A vehicle whose couplings are loose, and that nothing drives, feels nothing of the rest of the
-  // train.
-  claim if is_loose(self, number)
-      and is_loose(self, number + 1)
-      and drives.all(drive => drive.vehicle != number) {
-    result == @vehicles[number].speed_after(0, track)
-  }
+  // A vehicle that's left alone feels nothing of the rest of the train.
+  claim if is_left_alone(self, number, drives) { result == @vehicles[number].speed_after(0, track) }
 
   var force = @tension(number + 1) - @tension(number)
   for drive in drives {
@@ -101,6 +110,12 @@ fn Train.next_speed(self, number: Int, track: Track, drives: [Drive]) -> Int {
   }
 
   @vehicles[number].speed_after(force, track)
+}
+
+spec fn is_left_alone(train: Train, number: Int, drives: [Drive]) -> Bool {
+  is_loose(train, number)
+    and is_loose(train, number + 1)
+    and drives.all(drive => drive.vehicle != number)
 }
 
 // Whether there's no such coupling, or it has parted, or its vehicles are within its free play.
@@ -111,7 +126,7 @@ spec fn is_loose(train: Train, number: Int) -> Bool {
 }
 
 // The force in a coupling, which is 0 beyond either end of the train.
-pub fn Train.tension(self, number: Int) -> Int {
+fn Train.tension(self, number: Int) -> Int {
   if 1 <= number <= @wagon_count() { @coupling(number).force() } else { 0 }
 }
 
