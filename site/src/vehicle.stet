@@ -41,8 +41,11 @@ pub fn Body.kind(self) -> Text {
 
 pub type Position = Int where first_position <= it <= last_position
 
+// Nothing can cross more than the whole track in one step.
+pub type Speed = Int where -last_position <= it <= last_position
+
 // Speeds and forces are positive to the right.
-pub data Vehicle { body: Body, position: Position, speed: Int = 0 }
+pub data Vehicle { body: Body, position: Position, speed: Speed = 0 }
 
 // A hand or a motor, which tries to move a vehicle at `speed`, and has only so much strength.
 pub data Drive { vehicle: Int, speed: Int, strength: Size }
