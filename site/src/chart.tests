@@ -1,5 +1,5 @@
 import test_tabs { css, wait }
-import ./helpers { numbers, open_page }
+import ./helpers { numbers, open_level_line, open_page }
 
 with test_tabs
 
@@ -33,4 +33,20 @@ test "the paper scrolls left by a second each second" {
   before = numbers(tab, ".paper g:first-child", "transform")[0]
   wait(2s)
   expect (before - numbers(tab, ".paper g:first-child", "transform")[0]).is_near(2000.0, 1.0)
+}
+
+// The plot is 728 by 172, so a second is 91 across, and each of 40 rows is 4.3 high.
+test "the labels and the loads line up with the paper" {
+  tab = open_level_line()
+  expect tab.attribute(css(".paper"), "width") == "728"
+  for (label, x) in [("now", "728"), ("2 s ago", "546"), ("8 s ago", "0")] {
+    expect tab.attribute(css("#chart .time", text: label), "x") == x
+  }
+
+  // A label's baseline is 4 below the middle of its row.
+  baseline = tab.attribute(css("#chart .place", text: "20"), "y") else ""
+  expect (baseline.to_float() else 0.0).is_near(19.5 * 4.3 + 4.0, 0.01)
+  expect tab.count(css("#chart .load")) == 40
+  first_coal = "#chart [data-body=empty] + [data-body=coal]"
+  expect numbers(tab, first_coal, "y")[0].is_near(20.0 * 4.3, 0.01)
 }

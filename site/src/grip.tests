@@ -15,6 +15,7 @@ test "a wagon that's dragged in the close-up comes to the pointer, and brings th
   (held, engine) = (place(tab, 22), place(tab, 0))
   hold(tab, "#closeup", 870.0)
   expect tab.texts(css("#chosen")) == ["Wagon 22"]
+  expect tab.texts(css("#closeup [data-vehicle='22']")) == ["22"]
   wait(500ms)
   expect place(tab, 22) == held
 
@@ -38,6 +39,9 @@ test "on the whole line, a steady pull tows the train and a yank parts it" {
   wait(3s)
   expect tab.count(css(".caption b")) == partings
   expect place(tab, 40) > tail + 30.0 and place(tab, 0) > engine
+  expect tab.count(css("#overview .band")) == 1
+  tab.pointer_up()
+  expect tab.count(css(".band")) == 0
 }
 
 test "a press on the sky or on bare track picks nothing up" {
