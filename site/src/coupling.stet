@@ -56,11 +56,22 @@ pub fn Coupling.force(self) -> Int {
   claim if @speed == 0 and @state() == :stretched { result == (@extension - leeway(@play)) / 2 }
   claim if @speed == 0 and @state() == :bunched { result == (@extension + leeway(@play)) / 2 }
 
+  // One that's being driven further past its free play passes at least that, and one that's
+  // springing back passes no more, so a coupling can't be a source of energy.
+  claim if @speed >= 0 { result >= held_still(self) }
+  claim if @speed <= 0 { result <= held_still(self) }
+
   match @state() {
     :stretched => max(0, spring(@extension - leeway(@play), @speed))
     :bunched => min(0, spring(@extension + leeway(@play), @speed))
     :slack | :parted => 0
   }
+}
+
+spec fn held_still(coupling: Coupling) -> Int {
+  if coupling.is_parted or is_within_play(coupling) { return 0 }
+  reach = coupling.play * millimeter / 2
+  (coupling.extension + if coupling.extension > 0 { -reach } else { reach }) / 2
 }
 
 // The damping is light, so that a bump can run the length of the train and come back.
@@ -71,6 +82,16 @@ fn spring(travel: Int, speed: Int) -> Int { travel / 2 + speed / 8 }
 pub fn Coupling.will_be_parted(self) -> Bool {
   // Only a stretched coupling ever gives way.
   claim if result { @state() is :stretched | :parted }
+
+  // A whole coupling holds up to 6 N, and no more. The figure is written out, so that a slip in
+  // `strength` can't change this too.
+  claim if not @is_parted { result == (@force() > 6_000_000) }
+
+  // Parted halves latch as soon as they're back at the middle of the free play, and no sooner.
+  claim if @is_parted { result == (@extension > 0) }
+
+  // Latching never snatches: the coupling that it makes isn't pulling.
+  claim if @is_parted and not result { Coupling { ..self, is_parted: false }.force() <= 0 }
 
   if @is_parted { @extension > 0 } else { @force() > strength }
 }
