@@ -104,12 +104,57 @@ fn Train.next_speed(self, number: Int, track: Track, drives: [Drive]) -> Int {
   // A vehicle that's left alone feels nothing of the rest of the train.
   claim if is_left_alone(self, number, drives) { result == @vehicles[number].speed_after(0, track) }
 
+  // Any other feels just its drives and the couplings that aren't loose.
+  spec felt = pull(self, number + 1) - pull(self, number) + driving(self, number, drives)
+  claim Int.min_value() <= felt <= Int.max_value()
+    and result == @vehicles[number].speed_after(felt, track)
+
   var force = @tension(number + 1) - @tension(number)
-  for drive in drives {
+  for done, drive in drives {
+    invariant force
+      == pull(self, number + 1) - pull(self, number) + driving(self, number, drives[..done])
+
     if drive.vehicle == number { force += drive.force(@vehicles[number].speed) }
   }
 
   @vehicles[number].speed_after(force, track)
+}
+
+// Across a loose coupling, a vehicle can't tell where its neighbor is, what it weighs, how fast
+// it's going, or whether it's there at all. That holds whatever its other coupling and its drives
+// are doing.
+pub proof fn nothing_crosses_a_loose_coupling(
+  one: Train,
+  other: Train,
+  number: Int,
+  track: Track,
+  drives: [Drive],
+) {
+  require 0 <= number < one.vehicles.size and number < other.vehicles.size
+  require one.vehicles[number] == other.vehicles[number]
+  require is_loose_or_alike(one, other, number) and is_loose_or_alike(one, other, number + 1)
+
+  claim one.next_speed(number, track, drives) == other.next_speed(number, track, drives)
+}
+
+spec fn is_loose_or_alike(one: Train, other: Train, number: Int) -> Bool {
+  if is_loose(one, number) or is_loose(other, number) {
+    return is_loose(one, number) and is_loose(other, number)
+  }
+
+  one.coupling(number) == other.coupling(number)
+}
+
+spec fn pull(train: Train, number: Int) -> Int {
+  if is_loose(train, number) { 0 } else { train.coupling(number).force() }
+}
+
+spec fn driving(train: Train, number: Int, drives: [Drive]) -> Int {
+  drives.sum(drive => if drive.vehicle == number {
+    drive.force(train.vehicles[number].speed)
+  } else {
+    0
+  })
 }
 
 spec fn is_left_alone(train: Train, number: Int, drives: [Drive]) -> Bool {

@@ -31,6 +31,22 @@ test "a wagon doesn't stir until the slack ahead of it has run out" {
   expect train.vehicles[1].speed < 0 and train.vehicles[2].speed == 0
 }
 
+test "a wagon that's jolted from one side doesn't feel the slack coupling on its other" {
+  (struck, far, slack) = each((0, 2, 2), (2, 0, 1))
+  var quiet = train_of(2, play: 16), has_bitten = false
+  quiet.knock(struck, each(-200_000, 200_000))
+  var rattling = copy quiet
+  rattling.knock(far, 30_000)
+  while [quiet, rattling].all(it => it.coupling(slack).state() == :slack) {
+    if quiet.tension(3 - slack) != 0 { has_bitten = true }
+    quiet.step(Track.level(), [])
+    rattling.step(Track.level(), [])
+    expect quiet.vehicles[1] == rattling.vehicles[1]
+  }
+
+  expect has_bitten
+}
+
 test "a bump reaches each coupling in turn, and then comes back to the first" {
   var train = train_of(20), bites = List<Int>()
   train.knock(0, -500_000)
