@@ -86,11 +86,16 @@ pub fn Train.step(edit self, track: Track, drives: [Drive]) {
     }
   }
 
+  // Each vehicle goes at the speed that its forces give it, unless it ends up touching something.
+  // Even then it goes no further than that, and never the other way.
+  claim every n in 0..@vehicles.size {
+    has_rolled(old @vehicles, @vehicles, n, (old self).next_speed(n, track, drives))
+  }
+
   // No coupling is left holding more than it can bear.
   claim every n in 1..@vehicles.size { @coupling(n).force() <= coupling.strength }
 
-  speeds = List.filled_by(@vehicles.size, n => @next_speed(n, track, drives))
-  for n, speed in speeds { @roll(n, speed) }
+  @advance(List.filled_by(@vehicles.size, n => @next_speed(n, track, drives)))
   for n in 1..=@wagon_count() {
     invariant every done in 1..n { @coupling(done).force() <= coupling.strength }
 
@@ -173,6 +178,59 @@ spec fn is_loose(train: Train, number: Int) -> Bool {
 // The force in a coupling, which is 0 beyond either end of the train.
 fn Train.tension(self, number: Int) -> Int {
   if 1 <= number <= @wagon_count() { @coupling(number).force() } else { 0 }
+}
+
+// Each way, the vehicle in the lead goes first, so that none is stopped by where its neighbor was.
+fn Train.advance(edit self, speeds: [Int]) {
+  require speeds.size == @vehicles.size
+
+  claim @vehicles.size == old @vehicles.size and @play == old @play and @parted == old @parted
+  claim every n in 0..@vehicles.size { has_rolled(old @vehicles, @vehicles, n, speeds[n]) }
+
+  for n in 0..speeds.size {
+    invariant @vehicles.size == speeds.size and @play == old @play and @parted == old @parted
+    invariant every m in 0..speeds.size {
+      if m < n and speeds[m] < 0 {
+        has_rolled(old @vehicles, @vehicles, m, speeds[m])
+      } else {
+        @vehicles[m] == (old @vehicles)[m]
+      }
+    }
+
+    if speeds[n] < 0 { @roll(n, speeds[n]) }
+  }
+
+  for n in reverse 0..speeds.size {
+    invariant @vehicles.size == speeds.size and @play == old @play and @parted == old @parted
+    invariant every m in 0..speeds.size {
+      if m >= n or speeds[m] < 0 {
+        has_rolled(old @vehicles, @vehicles, m, speeds[m])
+      } else {
+        @vehicles[m] == (old @vehicles)[m]
+      }
+    }
+
+    if speeds[n] >= 0 { @roll(n, speeds[n]) }
+  }
+}
+
+spec fn has_rolled(before: [Vehicle], after: [Vehicle], number: Int, speed: Int) -> Bool {
+  rolled = after[number]
+  rolled.body == before[number].body
+    and rolled.position == before[number].position + rolled.speed
+    and (rolled.speed == speed
+      or (speed < rolled.speed <= 0 and is_touching(after, number))
+      or (0 <= rolled.speed < speed and is_touching(after, number + 1)))
+}
+
+// Whether there's no gap to the left of this vehicle. The track's ends count as neighbors.
+spec fn is_touching(vehicles: [Vehicle], number: Int) -> Bool {
+  if number == 0 { return vehicles[0].position == vehicle.first_position }
+  if number == vehicles.size {
+    return vehicles[number - 1].position == vehicle.last_position
+  }
+
+  vehicles[number - 1].position + vehicle.length == vehicles[number].position
 }
 
 // The springs nearly always keep vehicles apart. In a crash that's too much for them, a vehicle

@@ -97,6 +97,15 @@ test "the worst crash leaves the wagons in order, end to end" {
   expect train.vehicles.map(it => it.position / millimeter) == [36, 108, 180, 252]
 }
 
+test "a wagon that's going further in a step than the gap ahead of it isn't held back" {
+  speed = each(-30 * millimeter, 30 * millimeter)
+  var train = train_of(3)
+  for n in 0..=3 { train.knock(n, speed) }
+  run(edit train, 10)
+  expect train.couplings() == train_of(3).couplings()
+  expect train.vehicles[0].speed.abs() == 30 * millimeter - 10 * 16
+}
+
 type Knock = Int where -2_000_000 <= it <= 2_000_000
 
 fn energy(train: Train) -> Int {
