@@ -29,6 +29,10 @@ pub type Train {
 // Stands a train with its middle `middle` millimeters along the track, or as near there as it fits.
 // Its couplings are in the middle of their play, or at the inner end if it `is_closed_up`.
 pub fn Train.new(loads: Loads, play: Play, middle: Distance, is_closed_up: Bool = false) -> Train {
+  claim result.play == play and result.carries(loads)
+  claim result.vehicles.all(it => it.speed == 0)
+  claim every n in 1..result.vehicles.size { result.coupling(n).state() == :slack }
+
   spacing = if is_closed_up { pitch - coupling.leeway(play) } else { pitch }
   reach = loads.size * spacing
   leftmost = vehicle.first_position + pitch
@@ -44,10 +48,21 @@ pub fn Train.new(loads: Loads, play: Play, middle: Distance, is_closed_up: Bool 
   Train { vehicles, play, parted: List.filled(loads.size, false) }
 }
 
+// Whether it's an engine and then a wagon for each of these loads, in this order.
+pub spec fn Train.carries(self, loads: [Cargo]) -> Bool {
+  @vehicles.size == loads.size + 1
+    and @vehicles[0].body == :engine
+    and every n in 1..@vehicles.size { @vehicles[n].body == :wagon(loads[n - 1]) }
+}
+
 pub fn Train.wagon_count(self) -> Int { @vehicles.size - 1 }
 
 pub fn Train.coupling(self, number: Int) -> Coupling {
   require 1 <= number <= @wagon_count()
+
+  claim result.is_parted == @parted[number - 1] and result.play == @play
+  claim result.extension == @vehicles[number].position - @vehicles[number - 1].position - pitch
+  claim result.speed == @vehicles[number].speed - @vehicles[number - 1].speed
 
   ahead = @vehicles[number - 1]
   behind = @vehicles[number]
@@ -61,22 +76,42 @@ pub fn Train.coupling(self, number: Int) -> Coupling {
 
 // All the couplings, from the engine back.
 pub fn Train.couplings(self) -> List<Coupling> {
+  claim result.size == @vehicles.size - 1
+  claim every n in 1..@vehicles.size { result[n - 1] == @coupling(n) }
+
   List.filled_by(@wagon_count(), index => @coupling(index + 1))
 }
 
 pub fn Train.load(edit self, wagon: Int, cargo: Cargo) {
   require 1 <= wagon <= @wagon_count()
 
+  claim @vehicles[wagon] == Vehicle { ..(old @vehicles)[wagon], body: :wagon(cargo) }
+  claim is_alike_but_for(self, old self, wagon)
+
   @vehicles[wagon].body = :wagon(cargo)
 }
 
 // Gives a vehicle a sharp knock, which adds `speed` to its own.
-pub fn Train.knock(edit self, number: Int, speed: Int) { @vehicles[number].speed += speed }
+pub fn Train.knock(edit self, number: Int, speed: Int) {
+  spec struck = (old @vehicles)[number]
+  claim @vehicles[number].speed == struck.speed + speed
+  claim @vehicles[number].body == struck.body and @vehicles[number].position == struck.position
+  claim is_alike_but_for(self, old self, number)
+
+  @vehicles[number].speed += speed
+}
+
+// Whether two trains differ in no coupling's latch, and in no vehicle but this one.
+pub spec fn is_alike_but_for(one: Train, other: Train, number: Int) -> Bool {
+  one.play == other.play
+    and one.parted == other.parted
+    and every n in 0..one.vehicles.size { n == number or one.vehicles[n] == other.vehicles[n] }
+}
 
 // Lets a millisecond pass.
 pub fn Train.step(edit self, track: Track, drives: [Drive]) {
   // No vehicle is lost, and none changes places with another.
-  claim @vehicles.size == old @vehicles.size
+  claim @vehicles.size == old @vehicles.size and @play == old @play
   claim every n in 0..@vehicles.size { @vehicles[n].body == (old @vehicles)[n].body }
 
   // Nothing stirs a standing vehicle through a loose coupling.
@@ -95,12 +130,23 @@ pub fn Train.step(edit self, track: Track, drives: [Drive]) {
   // No coupling is left holding more than it can bear.
   claim every n in 1..@vehicles.size { @coupling(n).force() <= coupling.strength }
 
+  // A whole coupling parts just if it would now be pulling with over 6 N, and a parted one latches
+  // just if its halves have met.
+  claim every n in 1..@vehicles.size { is_latched_rightly(@coupling(n), (old @parted)[n - 1]) }
+
   @advance(List.filled_by(@vehicles.size, n => @next_speed(n, track, drives)))
   for n in 1..=@wagon_count() {
     invariant every done in 1..n { @coupling(done).force() <= coupling.strength }
+    invariant every done in 1..n { is_latched_rightly(@coupling(done), (old @parted)[done - 1]) }
+    invariant every left in n..@vehicles.size { @parted[left - 1] == (old @parted)[left - 1] }
 
     @parted[n - 1] = @coupling(n).will_be_parted()
   }
+}
+
+spec fn is_latched_rightly(now: Coupling, was_parted: Bool) -> Bool {
+  whole = Coupling { ..now, is_parted: false }
+  now.is_parted == if was_parted { now.extension > 0 } else { whole.force() > 6_000_000 }
 }
 
 fn Train.next_speed(self, number: Int, track: Track, drives: [Drive]) -> Int {
