@@ -51,8 +51,12 @@ pub type Railway {
   pub readonly recorder: Recorder,
   pub throttle: Throttle = :off,
 }
+  // The train on the track is always the one that the yard shows and a link shares, in that order.
+  claim @train.carries(@layout.loads) and @train.play == @layout.play
 
 pub fn Railway.new(take layout: Layout) -> Railway {
+  claim result.layout == old layout and result.throttle == :off
+
   var train = Train(layout.loads, layout.play, layout.middle, is_closed_up: layout.is_closed_up)
   settle(edit train, layout.track)
   Railway { recorder: Recorder(layout.loads.size), layout, train }
@@ -69,6 +73,18 @@ fn settle(edit train: Train, track: Track) {
 }
 
 pub fn Railway.run(edit self, milliseconds: Int, hand: Hand? = none) {
+  claim @layout == old @layout
+  claim @recorder.time == old @recorder.time + max(milliseconds, 0)
+
+  // Time moves the train only by its steps, and drives only the engine and the vehicle that's held.
+  claim Train.knock never called and Train.new never called
+  claim before Train.step(track: on, drives: drives) {
+    on == old @layout.track
+      and drives.all(
+        it => (it.vehicle == 0 and old @throttle != :off) or it.vehicle == hand?.vehicle
+      )
+  }
+
   for _ in 0..milliseconds {
     @train.step(@layout.track, @drives(hand))
     @recorder.observe(@train.couplings())
@@ -97,24 +113,41 @@ fn Railway.has_arrived(self) -> Bool {
 }
 
 pub fn Railway.nudge(edit self, number: Int, direction: Direction) {
+  claim train.is_alike_but_for(@train, old @train, number)
+
   @train.knock(number, direction.sign * nudge_speed)
 }
 
 // Jerks a vehicle away from the longer part of the train.
 pub fn Railway.snatch(edit self, number: Int) {
+  claim train.is_alike_but_for(@train, old @train, number)
+
   direction: Direction = if 2 * number <= @train.wagon_count() { :left } else { :right }
   @train.knock(number, direction.sign * snatch_speed)
 }
 
-pub fn Railway.bend(edit self, post: Post, height: Height) { @layout.track.bend(post, height) }
+pub fn Railway.bend(edit self, post: Post, height: Height) {
+  claim @layout.track.heights[post] == height and @train == old @train
+
+  @layout.track.bend(post, height)
+}
 
 pub fn Railway.load(edit self, wagon: Int, cargo: Cargo) {
+  claim @layout.loads[wagon - 1] == cargo and train.is_alike_but_for(@train, old @train, wagon)
+
   @layout.loads[wagon - 1] = cargo
   @train.load(wagon, cargo)
 }
 
 // The numbers of the couplings that have parted.
 pub fn Railway.partings(self) -> List<Int> {
+  claim every n in 1..=@train.wagon_count() {
+    result.has(n) == (@train.coupling(n).state() == :parted)
+  }
+
+  claim result.size == @train.couplings().count(it => it.state() == :parted)
+
   numbers = List.filled_by(@train.wagon_count(), index => index + 1)
+  prove every n in 1..=@train.wagon_count() { numbers[n - 1] == n and numbers.has(n) }
   numbers.filter(number => @train.coupling(number).is_parted)
 }
