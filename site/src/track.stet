@@ -24,8 +24,18 @@ pub fn Track.level() -> Track { Track { heights: List.filled(post_count, 0) } }
 pub fn Track.through(heights: [Height]) -> Track {
   require heights.size == post_count
 
+  // Heights that a track could have are kept, so a link gives back the track that was shared.
+  spec is_possible = every post in 1..post_count { is_gentle(heights[post - 1], heights[post]) }
+  claim if is_possible { result.heights == heights }
+
   var track = Track.level()
-  for post, height in heights { track.bend(post, height) }
+  for post, height in heights {
+    invariant if is_possible {
+      every done in 0..post { track.heights[done] == heights[done] }
+    }
+
+    track.bend(post, height)
+  }
 
   track
 }
@@ -34,6 +44,13 @@ pub fn Track.through(heights: [Height]) -> Track {
 // steep.
 pub fn Track.bend(edit self, post: Post, height: Height) {
   claim @heights[post] == height
+
+  // Any other post stays put, unless it's left as far from this one as the track allows, on the
+  // side that it came from.
+  claim every other in 0..post_count {
+    (was, now, reach) = ((old @heights)[other], @heights[other], (other - post).abs() * 350)
+    now == was or was < now == height - reach or was > now == height + reach
+  }
 
   @heights = List.filled_by(post_count, other => {
     within(@heights[other], (other - post).abs() * max_rise, height)

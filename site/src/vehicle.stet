@@ -52,12 +52,27 @@ pub data Drive { vehicle: Int, speed: Int, strength: Size }
 
 // The force that a drive exerts on a vehicle that's going at `speed`.
 pub fn Drive.force(self, speed: Int) -> Int {
+  claim -@strength <= result <= @strength
+  claim if @strength > 0 {
+    (result > 0) == (speed < @speed) and (result < 0) == (speed > @speed)
+  }
+
   grip = 30
   ((@speed - speed) * grip).clamp(-@strength, @strength)
 }
 
 // Its speed after a millisecond of `force`, with the slope, the buffer stops and friction.
 pub fn Vehicle.speed_after(self, force: Int, on: Track) -> Int {
+  spec grade = on.grade(@position / millimeter)
+  spec is_clear = @buffer_squeeze() == 0
+
+  // On the level, a force acts by Newton's law, give or take friction.
+  claim if is_clear and grade == 0 { -16 <= result - @speed - force / @body.grams() <= 16 }
+
+  // Left to itself, it never picks up speed except downhill, or away from a buffer stop.
+  claim if force == 0 and result > max(@speed, 0) { grade < 0 or @buffer_squeeze() > 0 }
+  claim if force == 0 and result < min(@speed, 0) { grade > 0 or @buffer_squeeze() < 0 }
+
   downhill = -gravity * on.grade(@position / millimeter) / 1_000_000
   speed = @speed + (force + @buffer_force()) / @body.grams() + downhill
   speed - speed.clamp(-rolling_resistance, rolling_resistance)
