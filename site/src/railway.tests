@@ -17,6 +17,63 @@ test "a snatch parts a standing train, and a nudge doesn't" (loads: FewLoads, pl
   expect snatched.partings() != [] and snatched.recorder.has_seen_parting
 }
 
+// Nudges a copy of a railway, and returns the hardest pull while the bump runs through it.
+fn pull_of_nudge(take railway: Railway, number: Int, direction: Direction) -> Int {
+  railway.nudge(number, direction)
+  railway.run(3000)
+  expect not railway.recorder.has_seen_parting
+  railway.recorder.hardest_pull
+}
+
+// With much free play, a few wagons may still be creeping, at under a centimeter a second.
+fn is_standing(railway: Railway) -> Bool {
+  railway.train.vehicles.all(it => it.speed.abs() < 10_000)
+}
+
+// The wagons that hang down each side already pull with over a newton. A search of other tracks,
+// loads and free play found no standing train that a nudge pulls harder than 5.27 N.
+test "no nudge parts sixty coal wagons over the highest hump, though it comes near" {
+  set_time_limit(120s)
+  hump = Track.through([0, 0, 0, 350, 650, 1000, 650, 350, 0, 0, 0])
+  loads = List.filled(60, Cargo.coal)
+  railway = Railway(Layout { track: hump, loads, play: each(0, 4, 16), middle: 5000 })
+  expect is_standing(railway)
+
+  var hardest = 0
+  for number in 0..=60 {
+    for direction in Direction.all {
+      hardest = max(hardest, pull_of_nudge(railway, number, direction))
+    }
+  }
+
+  expect 5 * newton < hardest < 5_300_000
+}
+
+type Length = Int where 1 <= it <= train.max_wagons
+
+// A few loads are repeated, since a generated list is seldom as long as a real train.
+test "any train is set up whole, and if it's standing, a nudge doesn't part it" (
+  bends: List<(Post, Height)>,
+  pattern: FewLoads,
+  length: Length,
+  play: Play,
+  middle: Distance,
+  is_closed_up: Bool,
+  at: u8,
+  direction: Direction,
+) {
+  set_time_limit(120s)
+  loads = List.filled_by(length, index => pattern[index % pattern.size])
+  var layout = Layout { track: Track.level(), loads, play, middle, is_closed_up }
+  for (post, height) in bends { layout.track.bend(post, height) }
+
+  railway = Railway(layout)
+  expect railway.partings() == []
+  if is_standing(railway) {
+    _ = pull_of_nudge(railway, Int(at) % (length + 1), direction)
+  }
+}
+
 test "the longest and heaviest train starts without parting" {
   loads = List.filled(60, Cargo.coal)
   var railway =
