@@ -26,3 +26,9 @@ pub fn open_level_line() -> BrowserTab {
 pub fn place(tab: BrowserTab, vehicle: Int) -> F64 {
   numbers(tab, "#overview [data-vehicle='{vehicle}']", "transform")[0]
 }
+
+// The outline that the chart's key shows beside this word.
+pub fn outline_in_key(tab: BrowserTab, word: Str) -> Text {
+  row = tab.texts(css(".tally li")).find_where(text => text.ends_with(" {word}")) else panic("the key hasn't got {word}")
+  tab.attribute(css(".tally li:nth-child({row + 1}) .mark"), "d") else panic("{word} has no outline")
+}
