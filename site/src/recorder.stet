@@ -61,10 +61,27 @@ pub fn Recorder.loudest_after(self, time: Int) -> Bang? {
 pub fn Recorder.observe(edit self, couplings: [Coupling]) {
   require couplings.size == @pens.size
 
+  // No pull or parting is missed, however brief, and none is made up.
+  claim is_hardest(@hardest_pull, old @hardest_pull, couplings)
+  claim @has_seen_parting == (old @has_seen_parting or couplings.any(it => it.is_parted))
+
   @time += 1
-  for index, coupling in couplings { @follow(index, coupling) }
+  for index, coupling in couplings {
+    invariant is_hardest(@hardest_pull, old @hardest_pull, couplings[..index])
+    invariant @has_seen_parting
+      == (old @has_seen_parting or couplings[..index].any(it => it.is_parted))
+
+    @follow(index, coupling)
+  }
+
   if @time % sample_time == 0 { @end_sample() }
   if @time % sheet_time == 0 { @turn_sheet() }
+}
+
+spec fn is_hardest(pull: Int, earlier: Int, couplings: [Coupling]) -> Bool {
+  pull >= earlier
+    and couplings.all(it => pull >= it.force())
+    and (pull == earlier or couplings.any(it => pull == it.force()))
 }
 
 fn Recorder.follow(edit self, index: Int, coupling: Coupling) {

@@ -58,3 +58,51 @@ test "the bang to sound is the loudest that hasn't been heard" {
   watch(edit recorder, [loose, drawn_out(6, speed: 100_000)], 1)
   expect [0, 1, 2].map(time => recorder.loudest_after(time)?.coupling) == [some(1), some(2), none]
 }
+
+type Reach = Int where -13 <= it <= 13
+type Stay = Int where 1 <= it <= 150
+
+// For a while, each of two couplings is drawn out by so many half millimeters, or has parted.
+data Spell { reaches: [Reach?; 2], milliseconds: Stay }
+
+fn coupling_at(reach: Reach?) -> Coupling {
+  halves = reach else return Coupling { ..loose, play: 0, is_parted: true }
+  Coupling { extension: halves * millimeter / 2, play: 0 }
+}
+
+// With no free play, each half millimeter is a quarter of a newton.
+fn plain_ink(sample: [Reach?]) -> Ink? {
+  if sample[sample.size - 1] is none { return Ink { state: :parted } }
+  var peak = 0
+  for reach in sample {
+    if reach is some(halves) and halves.abs() > peak.abs() { peak = halves }
+  }
+
+  if peak == 0 { return none }
+  shade = match peak.abs() {
+    1..=2 => 1
+    3..=5 => 2
+    6..=11 => 3
+    else => 4
+  }
+
+  Ink { state: if peak > 0 { :stretched } else { :bunched }, shade }
+}
+
+test "each sample of each row has just the ink of its strongest force" (spells: List<Spell>) {
+  var recorder = Recorder(2), moments = List<[Reach?; 2]>()
+  for spell in spells {
+    watch(edit recorder, spell.reaches.map(coupling_at), spell.milliseconds)
+    for _ in 0..spell.milliseconds { moments.push(spell.reaches) }
+  }
+
+  strokes = recorder.full_sheets.flat_map(sheet => sheet.strokes) + recorder.open_sheet.strokes
+  for end in 20..=moments.size by 20 {
+    if end <= moments.size - 8000 { continue }
+    for row in 0..2 {
+      drawn = strokes.filter(it => it.coupling == row + 1 and it.from < end and end - 20 < it.to)
+      wanted = plain_ink(moments[end - 20..end].map(moment => moment[row]))
+      expect drawn.size <= 1 and drawn.first()?.ink == wanted
+    }
+  }
+}
