@@ -3,6 +3,7 @@ import test_tabs { BoundingBox, css, wait }
 import ./helpers { open_page, outline_in_key }
 
 const style_sheet: [u8] = embed "../style.css"
+const mark_styles: [u8] = embed "mark.css"
 
 test "the key has a different outline for each state, and the guide has the same four"
     with test_tabs {
@@ -11,6 +12,10 @@ test "the key has a different outline for each state, and the guide has the same
   outlines = words.map(word => outline_in_key(tab, word))
   expect Set.of(outlines).size == 4
   expect tab.texts(css(".states dt")) == words
+  for row, gist in ["only pull", "No force", "only push", "pulled too hard"] {
+    expect tab.has_text(css(".states div:nth-child({row + 1}) dd"), gist)
+  }
+
   for row, shown in outlines {
     expect tab.attribute(css(".states div:nth-child({row + 1}) .mark"), "d") == shown
   }
@@ -54,6 +59,8 @@ fn color_of(state: State) -> Color {
   parts = codec.from_hex(rest[..6]) else panic("{state.name}'s color isn't in hex")
   Color { red: parts[0], green: parts[1], blue: parts[2] }
 }
+
+expect mark_styles.contains(".mark \{ fill: var(--state); stroke: var(--state);")
 
 test "a pull is red, a push is blue, and no two states' colors are alike" {
   (pull, push) = (color_of(:stretched), color_of(:bunched))

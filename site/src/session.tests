@@ -1,7 +1,8 @@
 // The page is run beside a second railway that's never drawn, and has to show just what that does.
 import test_tabs { BrowserTab, css, wait }
 import ./coupling { Coupling, State, millimeter }
-import ./helpers { numbers, open_page, outline_in_key, place }
+import ./helpers { numbers, open_page, outline_in_key }
+import ./rail { Pose }
 import ./recorder { Ink, Sheet }
 
 with test_tabs
@@ -13,7 +14,10 @@ fn time_on(tab: BrowserTab) -> Int {
 
 fn expect_whole_line(tab: BrowserTab, twin: Railway) {
   for number, pose in Rail(twin.layout.track).poses(twin.train) {
-    expect place(tab, number).is_near(22.0 + 0.1156 * pose.x, 0.011)
+    [x, y, degrees] = numbers(tab, "#overview [data-vehicle='{number}']", "transform")
+      else panic("vehicle {number} isn't placed")
+    expect x.is_near(22.0 + 0.1156 * pose.x, 0.011) and y.is_near(130.0 - 0.1 * pose.height, 0.011)
+    expect (-degrees).to_radians().tan().is_near(pose.slope.tan() * 0.1 / 0.1156, 0.002)
   }
 
   outlines = State.all.map(state => outline_in_key(tab, state.name))
@@ -36,20 +40,35 @@ fn expect_close_up(tab: BrowserTab, twin: Railway, star: Int) -> List<State> {
       continue
     }
 
-    [x, y, _] = numbers(tab, drawn, "transform") else panic("vehicle {number} isn't placed")
-    expect x.is_near(pose.x, 0.01) and y.is_near(-pose.height, 0.01)
+    expect is_drawn_at(tab, drawn, pose)
 
     // Both of a drawn vehicle's couplings are drawn too.
     for joined in max(number, 1)..=min(number + 1, stands.size - 1) {
-      expect_coupler(tab, joined, twin.train.coupling(joined))
+      expect_coupler(tab, joined, twin.train.coupling(joined), stands[joined - 1], stands[joined])
       seen.push(twin.train.coupling(joined).state())
     }
+  }
+
+  bangs =
+    twin.recorder.bangs.filter(it => tab.count(css("#closeup [data-vehicle='{it.coupling}']")) == 1)
+  expect tab.count(css("#closeup .burst")) == bangs.size
+  for index, bang in bangs {
+    burst = "#closeup g:nth-child({index + 1} of :has(> .burst))"
+    between = (stands[bang.coupling - 1].x, stands[bang.coupling].x)
+    expect between.0 < numbers(tab, burst, "transform")[0] < between.1
   }
 
   seen
 }
 
-fn expect_coupler(tab: BrowserTab, number: Int, joint: Coupling) {
+fn is_drawn_at(tab: BrowserTab, selector: Str, pose: Pose) -> Bool {
+  [x, y, degrees, ..] = numbers(tab, selector, "transform") else return false
+  x.is_near(pose.x, 0.01)
+    and y.is_near(-pose.height, 0.01)
+    and degrees.is_near(-pose.slope.to_degrees(), 0.01)
+}
+
+fn expect_coupler(tab: BrowserTab, number: Int, joint: Coupling, ahead: Pose, behind: Pose) {
   near = "#closeup [data-coupling='{number}']"
   expect tab.texts(css("{near} .tag")) == [joint.state().name]
   expect tab.attribute(css(near), "data-state") == joint.state().name
@@ -58,8 +77,13 @@ fn expect_coupler(tab: BrowserTab, number: Int, joint: Coupling) {
   link = "{near} .loop rect"
   play = F64(joint.play)
   expect (numbers(tab, link, "width")[0] - numbers(tab, link, "height")[0]).is_near(play, 1e-6)
-  if joint.is_parted { return }
+  if joint.is_parted {
+    expect is_drawn_at(tab, "{near} > :first-child", ahead)
+      and is_drawn_at(tab, "{near} > :last-child", behind)
+    return
+  }
 
+  expect is_drawn_at(tab, "{near} > g", ahead.toward(behind, 0.5))
   slide = numbers(tab, "{near} .pin", "transform")[0] - numbers(tab, "{near} .loop", "transform")[0]
   expect slide.is_near((F64(joint.extension) / 1e6).clamp(-play / 2.0, play / 2.0), 0.011)
 }

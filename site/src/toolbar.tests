@@ -81,3 +81,15 @@ test "each scene brings its own train and caption, whatever was chosen before" {
     tab.type("Chosen wagon", "{wagons}")
   }
 }
+
+test "the caption counts the places where the train has parted" {
+  tab = open_level_line()
+  for end in ["0", "40"] {
+    tab.type("Chosen wagon", end)
+    tab.click("Snatch")
+  }
+
+  wait(200ms)
+  expect tab.texts(css(".caption b")) == ["The train has parted in 2 places."]
+  expect tab.texts(css(".tally li"))[3] == "2 parted"
+}
