@@ -79,3 +79,20 @@ test "a second finger doesn't steal or drop the wagon, and an interruption lets 
   tab.cancel_touch()
   expect tab.count(css(".band")) == 0
 }
+
+test "an interruption lets go on the whole line too" {
+  tab = open_level_line()
+  tab.finger_down(css("#overview"), 600.0, 90.0)
+  expect tab.count(css(".band")) == 1
+  tab.cancel_touch()
+  expect tab.count(css(".band")) == 0
+}
+
+test "leaving the tab lets go" {
+  tab = open_level_line()
+  hold(tab, "#closeup", 725.0)
+  expect tab.count(css(".band")) == 1
+  tab.hide()
+  tab.show()
+  expect tab.count(css(".band")) == 0
+}

@@ -29,6 +29,8 @@ pub fn place(tab: BrowserTab, vehicle: Int) -> F64 {
 
 // The outline that the chart's key shows beside this word.
 pub fn outline_in_key(tab: BrowserTab, word: Str) -> Text {
-  row = tab.texts(css(".tally li")).find_where(text => text.ends_with(" {word}")) else panic("the key hasn't got {word}")
-  tab.attribute(css(".tally li:nth-child({row + 1}) .mark"), "d") else panic("{word} has no outline")
+  row = tab.texts(css(".tally li")).find_where(text => text.ends_with(" {word}"))
+    else panic("the key hasn't got {word}")
+  tab.attribute(css(".tally li:nth-child({row + 1}) .mark"), "d")
+    else panic("{word} has no outline")
 }

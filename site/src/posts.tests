@@ -40,3 +40,15 @@ test "a post goes no lower than the table" {
 
   expect heights(tab)[0] == "0"
 }
+
+test "a knob is let go if it loses the focus or its pointer is canceled" {
+  is_canceled = each(false, true)
+  tab = open_level_line()
+  tab.point_at(css("#overview"), 600.0, 118.0)
+  tab.pointer_down()
+  tab.point_at(css("#overview"), 600.0, 108.0)
+  expect heights(tab)[2] == "400"
+  if is_canceled { tab.fire_event("Height of post 6", "pointercancel") } else { tab.focus("Reset") }
+  tab.point_at(css("#overview"), 600.0, 103.0)
+  expect heights(tab)[2] == "400"
+}

@@ -135,3 +135,14 @@ test "both pictures and the chart show what the train is doing, in all four stat
 
   expect seen.size == 4
 }
+
+test "a tab that has been hidden picks up where it left off" {
+  tab = open_page()
+  wait(500ms)
+  before = time_on(tab)
+  tab.hide()
+  wait(5s)
+  tab.show()
+  wait(300ms)
+  expect 0 < time_on(tab) - before <= 400
+}

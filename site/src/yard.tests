@@ -50,3 +50,23 @@ test "a bump reaches the tail sooner with no free play" {
   wait(900ms)
   expect (place(tab, 40) < tail) == has_arrived
 }
+
+test "a sweep ends when the pointer leaves the tiles" {
+  tab = open_level_line()
+  tab.hover("Wagon 9: empty")
+  tab.pointer_down()
+  tab.point_at("Load all", 5.0, 5.0)
+  tab.pointer_up()
+  tab.hover("Wagon 2: empty")
+  expect drawn_loads(tab, "#overview", [2, 5]) == ["empty", "empty"]
+}
+
+test "changing the length keeps the free play and the track, and changing the play keeps the loads" {
+  tab = open_level_line()
+  tab.press_in("Height of post 2", "up")
+  tab.type("Free play", "3")
+  tab.type("Wagons", "21")
+  expect tab.texts(css(".sliders b")) == ["21", "3 mm"]
+  expect drawn_loads(tab, "#overview", [20, 21]) == ["empty", "coal"]
+  expect tab.attribute("Height of post 2", "aria-valuenow") == "350"
+}
