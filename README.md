@@ -27,26 +27,47 @@ damped spring. Gravity is about a twelfth of the Earth's, and the engine shuts o
 
 ## The rules
 
-These are **proved**, in site/src/train.stet, coupling.stet and track.stet.
+These are **proved**, in site/src/coupling.stet, vehicle.stet, train.stet, track.stet, railway.stet
+and recorder.stet.
 
 - **Wagons keep their order.** Each is wholly behind the one ahead of it on the track, whatever is
-  done to the train.
+  done to the train, and their loads are always the layout's, in the same order.
 - **A coupling is exactly one of stretched, slack, bunched or parted.** Unless it has parted, it's
-  slack within its free play, both ends included, and stretched or bunched beyond that. Showing that
-  state on the page is only tested.
-- **A coupling passes no force within its free play,** or once it has parted. If a wagon's couplings
-  are loose and nothing drives it, its speed is worked out as if it were alone, and if it would stand
-  still alone, it does. Two wagons that touch stop each other, whether they're coupled or not.
-- Only a stretched coupling pulls, and only a bunched one pushes.
-- After each step, no coupling is holding more than 6 N. That a nudge doesn't part one is only tested.
+  slack within its free play, both ends included, and stretched or bunched beyond that.
+- **A coupling passes no force within its free play,** or once it has parted. A vehicle's next speed
+  doesn't depend on anything across such a coupling, even while its other one is taut or it's being
+  driven. Each step moves it at just that speed, unless it ends up touching a neighbor or the end of
+  the track. Then it stops short, whether they're coupled or not.
+- Only a stretched coupling pulls, and only a bunched one pushes. Held still, it passes half a newton
+  for each millimeter past its free play, and its damping only ever resists the motion.
+- **A coupling holds up to 6 N,** and parts in the step that would take it over that. A parted one
+  latches in the step that brings it back to the middle of its play, and isn't pulling when it does.
+- A nudge, a snatch or a new load changes no vehicle but the one that it's for, and a bend changes
+  none. As time runs, only the engine with its throttle open and a vehicle that's held are driven.
+- A vehicle with no force on it picks up speed only downhill or away from a buffer stop.
+- The recorder's hardest pull is the greatest that it has been shown, and it misses no parting.
 - A post of the track goes to the height that it's given, and is never more than 350 mm above or
-  below its neighbor.
+  below its neighbor. The others move only as far as they must.
+
+**Where the proofs stop.** They're about calls that return. Sums and indexes that the compiler
+couldn't prove safe are checked at run time, as is the number of a wagon or a coupling. The proofs
+say nothing of what's drawn, of which call a control makes, or of the slope between two posts. That
+each millisecond takes one step, which the recorder is then shown, is only tested.
 
 These are **only tested**.
 
-- The motion is believable: bumps travel and echo, momentum is passed along, energy isn't gained, and
-  a train stretches on a hump and bunches in a dip.
-- Both pictures, the chart, the tally and the hardest pull agree with the train.
+- **Each coupling is shown in its state.** The page is run beside a second railway, in three scenes,
+  and both pictures, the chart and the tally have to agree with it. The four marks' shapes are
+  measured in Chromium. Their colors are read from the style sheets, and not from the screen.
+- **Energy isn't gained** by a train that's left to roll, on hills, at the buffer stops, or as it
+  parts and latches. That's checked after each step for 8 to 10 seconds. Since time goes in steps, it
+  may waver by a third of a percent of the most energy of motion that the train has had.
+- **One nudge doesn't part a standing train** in the three seconds that follow, and a new train is
+  whole. The nearest case known is sixty coal wagons over the highest hump, at under 5.3 N. That isn't
+  promised for a train that's moving: one that runs down a hill can part with no nudge at all.
+- The motion is believable: bumps travel and echo, momentum is passed along, and a train stretches on
+  a hump and bunches in a dip.
+- Each 20 ms of the chart has the ink of its strongest force.
 - Dragging, bending, loading, the buttons, the keys and links do what they say, and a drag that's
   interrupted lets go.
 - The scenes play out without parting the train, apart from Breakaway.
