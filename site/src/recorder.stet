@@ -66,14 +66,7 @@ pub fn Recorder.observe(edit self, couplings: [Coupling]) {
   claim @has_seen_parting == (old @has_seen_parting or couplings.any(it => it.is_parted))
 
   @time += 1
-  for index, coupling in couplings {
-    invariant is_hardest(@hardest_pull, old @hardest_pull, couplings[..index])
-    invariant @has_seen_parting
-      == (old @has_seen_parting or couplings[..index].any(it => it.is_parted))
-
-    @follow(index, coupling)
-  }
-
+  for index, coupling in couplings { @follow(index, coupling) }
   if @time % sample_time == 0 { @end_sample() }
   if @time % sheet_time == 0 { @turn_sheet() }
 }

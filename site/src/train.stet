@@ -136,8 +136,13 @@ pub fn Train.step(edit self, track: Track, drives: [Drive]) {
 
   @advance(List.filled_by(@vehicles.size, n => @next_speed(n, track, drives)))
   for n in 1..=@wagon_count() {
+    // The couplings that are done bear their load.
     invariant every done in 1..n { @coupling(done).force() <= coupling.strength }
+
+    // Each was judged from its own old latch.
     invariant every done in 1..n { is_latched_rightly(@coupling(done), (old @parted)[done - 1]) }
+
+    // The rest haven't been touched.
     invariant every left in n..@vehicles.size { @parted[left - 1] == (old @parted)[left - 1] }
 
     @parted[n - 1] = @coupling(n).will_be_parted()
@@ -234,7 +239,6 @@ fn Train.advance(edit self, speeds: [Int]) {
   claim every n in 0..@vehicles.size { has_rolled(old @vehicles, @vehicles, n, speeds[n]) }
 
   for n in 0..speeds.size {
-    invariant @vehicles.size == speeds.size and @play == old @play and @parted == old @parted
     invariant every m in 0..speeds.size {
       if m < n and speeds[m] < 0 {
         has_rolled(old @vehicles, @vehicles, m, speeds[m])
@@ -247,7 +251,6 @@ fn Train.advance(edit self, speeds: [Int]) {
   }
 
   for n in reverse 0..speeds.size {
-    invariant @vehicles.size == speeds.size and @play == old @play and @parted == old @parted
     invariant every m in 0..speeds.size {
       if m >= n or speeds[m] < 0 {
         has_rolled(old @vehicles, @vehicles, m, speeds[m])
