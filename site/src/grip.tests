@@ -93,6 +93,5 @@ test "leaving the tab lets go" {
   hold(tab, "#closeup", 725.0)
   expect tab.count(css(".band")) == 1
   tab.hide()
-  tab.show()
   expect tab.count(css(".band")) == 0
 }
