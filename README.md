@@ -61,7 +61,8 @@ These are **only tested**.
   measured in Chromium. Their colors are read from the style sheets, and not from the screen.
 - **Energy isn't gained** by a train that's left to roll, on hills, at the buffer stops, or as it
   parts and latches. That's checked after each step for 8 to 10 seconds. Since time goes in steps, it
-  may waver by a third of a percent of the most energy of motion that the train has had.
+  may waver by a third of a percent of the most energy of motion that the train has had, plus 10 nJ
+  for rounding.
 - **One nudge doesn't part a standing train** in the three seconds that follow, and a new train is
   whole. The nearest case known is sixty coal wagons over the highest hump, at under 5.3 N. That isn't
   promised for a train that's moving: one that runs down a hill can part with no nudge at all.
