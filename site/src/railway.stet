@@ -114,6 +114,8 @@ fn Railway.has_arrived(self) -> Bool {
 
 pub fn Railway.nudge(edit self, number: Int, direction: Direction) {
   claim train.is_alike_but_for(@train, old @train, number)
+  claim speed_gained(old @train, @train, number)
+    == if direction == :left { -nudge_speed } else { nudge_speed }
 
   @train.knock(number, direction.sign * nudge_speed)
 }
@@ -121,9 +123,15 @@ pub fn Railway.nudge(edit self, number: Int, direction: Direction) {
 // Jerks a vehicle away from the longer part of the train.
 pub fn Railway.snatch(edit self, number: Int) {
   claim train.is_alike_but_for(@train, old @train, number)
+  claim speed_gained(old @train, @train, number)
+    == if number > @train.wagon_count() - number { snatch_speed } else { -snatch_speed }
 
   direction: Direction = if 2 * number <= @train.wagon_count() { :left } else { :right }
   @train.knock(number, direction.sign * snatch_speed)
+}
+
+spec fn speed_gained(before: Train, after: Train, number: Int) -> Int {
+  after.vehicles[number].speed - before.vehicles[number].speed
 }
 
 pub fn Railway.bend(edit self, post: Post, height: Height) {

@@ -81,6 +81,9 @@ pub fn Vehicle.speed_after(self, force: Int, on: Track) -> Int {
 // How far a buffer stop is pushed in by it. That's positive at the left end, and negative at the
 // right.
 pub fn Vehicle.buffer_squeeze(self) -> Int {
+  claim (result > 0) == (@position - length / 2 < 40 * millimeter)
+  claim (result < 0) == (@position + length / 2 > (track.length - 40) * millimeter)
+
   @position.clamp(first_position + buffer_travel, last_position - buffer_travel) - @position
 }
 
