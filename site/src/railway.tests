@@ -124,3 +124,13 @@ test "a load is still there when the train is set up again" {
     expect built.train.vehicles.map(it => it.body) == [:engine, :wagon(:oil), :wagon(:timber)]
   }
 }
+
+test "a snatch in the middle of a coal train keeps its momentum, though the wagons hit each other" {
+  var railway = level_railway(List.filled(40, Cargo.coal), play: 16)
+  railway.snatch(20)
+  railway.run(150)
+
+  // It's given 200 g at 2 m/s, and friction takes about a fiftieth of that.
+  momentum = railway.train.vehicles.sum(it => it.body.grams() * it.speed)
+  expect -400_000_000 <= momentum < -385_000_000
+}
