@@ -127,6 +127,12 @@ pub fn Train.step(edit self, track: Track, drives: [Drive]) {
     has_rolled(old @vehicles, @vehicles, n, (old self).next_speed(n, track, drives))
   }
 
+  // Wagons that hit each other lose no momentum by it. Only the ends of the track can take any.
+  claim if not is_touching(@vehicles, 0) and not is_touching(@vehicles, @vehicles.size) {
+    momentum(@vehicles) == range_list(0, @vehicles.size)
+      .sum(n => @vehicles[n].body.grams() * (old self).next_speed(n, track, drives))
+  }
+
   // No coupling is left holding more than it can bear.
   claim every n in 1..@vehicles.size { @coupling(n).force() <= coupling.strength }
 
@@ -148,6 +154,8 @@ pub fn Train.step(edit self, track: Track, drives: [Drive]) {
     @parted[n - 1] = @coupling(n).will_be_parted()
   }
 }
+
+spec fn momentum(vehicles: [Vehicle]) -> Int { vehicles.sum(it => it.body.grams() * it.speed) }
 
 spec fn is_latched_rightly(now: Coupling, was_parted: Bool) -> Bool {
   whole = Coupling { ..now, is_parted: false }

@@ -124,3 +124,23 @@ test "a train never gains energy of its own accord" (
   run(edit train, 300)
   expect energy(train) <= given
 }
+
+// Up to three snatches at once, which is enough to make the lightest wagons hit each other.
+type Blow = Int where -6_000_000 <= it <= 6_000_000
+
+test "on the level, only friction takes momentum away, however hard the wagons are struck" (
+  loads: Loads,
+  play: Play,
+  blows: [(u8, Blow); 3],
+) {
+  var train = Train(loads, play, 5000)
+  for (at, speed) in blows { train.knock(Int(at) % train.vehicles.size, speed) }
+
+  // Friction takes up to 16 from each speed in a step, and rounding takes up to 1.
+  allowance = 17 * train.vehicles.sum(it => it.body.grams())
+  for _ in 0..100 {
+    before = train.vehicles.sum(it => it.body.grams() * it.speed)
+    run(edit train, 1)
+    expect (train.vehicles.sum(it => it.body.grams() * it.speed) - before).abs() <= allowance
+  }
+}
