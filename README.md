@@ -23,7 +23,8 @@ The six scenes along the top each show one thing that slack does, and replace th
 train. Nothing is saved in the browser, but Copy link keeps a track and a train in an address.
 
 The model takes a step each millisecond, in whole numbers. Past its free play a coupling is a lightly
-damped spring. Gravity is about a twelfth of the Earth's, and the engine shuts off at a buffer stop.
+damped spring, and wagons that squeeze it flat hit each other and go on together. Gravity is about a
+twelfth of the Earth's, and the engine shuts off at a buffer stop.
 
 ## The rules
 
@@ -37,7 +38,9 @@ and recorder.stet.
 - **A coupling passes no force within its free play,** or once it has parted. A vehicle's next speed
   doesn't depend on anything across such a coupling, even while its other one is taut or it's being
   driven. Each step moves it at just that speed, unless it ends up touching a neighbor or the end of
-  the track. Then it stops short, whether they're coupled or not.
+  the track. Then it stops short. Neighbors touch only when their coupling is bunched.
+- **Wagons that hit each other lose no momentum by it,** unless the train is at the very end of the
+  track.
 - Only a stretched coupling pulls, and only a bunched one pushes. Held still, it passes half a newton
   for each millimeter past its free play, and its damping only ever resists the motion.
 - **A coupling holds up to 6 N,** and parts in the step that would take it over that. A parted one

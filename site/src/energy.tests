@@ -117,3 +117,11 @@ test "a train gains no energy by parting, bouncing off a buffer stop and latchin
   events = coast(train, bowl, 10_000)
   expect events.has(:parting) and events.has(buffer) and events.has(:latching)
 }
+
+test "a train gains no energy when a snatch makes its wagons hit each other" {
+  set_time_limit(120s)
+  loads = List.filled_by(12, n => if n % 3 == 0 { Cargo.empty } else { Cargo.coal })
+  var train = Train(loads, each(10, 16), 5000)
+  train.knock(each(4, 5, 6), each(-2_000_000, 2_000_000, 4_000_000))
+  _ = coast(train, Track.level(), 8000)
+}

@@ -121,10 +121,22 @@ pub fn Train.step(edit self, track: Track, drives: [Drive]) {
     }
   }
 
-  // Each vehicle goes at the speed that its forces give it, unless it ends up touching something.
-  // Even then it goes no further than that, and never the other way.
+  // Each vehicle goes as far as its forces take it, unless it ends up touching something. Even then
+  // it goes no further than that, and never the other way.
   claim every n in 0..@vehicles.size {
     has_rolled(old @vehicles, @vehicles, n, (old self).next_speed(n, track, drives))
+  }
+
+  // One that touches nothing has just the speed that its forces give it.
+  claim every n in 0..@vehicles.size {
+    if is_clear(@vehicles, n) {
+      @vehicles[n].speed == (old self).next_speed(n, track, drives)
+    }
+  }
+
+  // Two vehicles never touch across a coupling that's shown as slack or parted.
+  claim every n in 1..@vehicles.size {
+    if is_touching(@vehicles, n) { @coupling(n).state() == :bunched }
   }
 
   // Wagons that hit each other lose no momentum by it. Only the ends of the track can take any.
@@ -140,7 +152,10 @@ pub fn Train.step(edit self, track: Track, drives: [Drive]) {
   // just if its halves have met.
   claim every n in 1..@vehicles.size { is_latched_rightly(@coupling(n), (old @parted)[n - 1]) }
 
-  @advance(List.filled_by(@vehicles.size, n => @next_speed(n, track, drives)))
+  speeds = List.filled_by(@vehicles.size, n => @next_speed(n, track, drives))
+  @advance(speeds)
+  for n, speed in speeds { @vehicles[n].speed = speed }
+  @collide()
   for n in 1..=@wagon_count() {
     // The couplings that are done bear their load.
     invariant every done in 1..n { @coupling(done).force() <= coupling.strength }
@@ -272,12 +287,15 @@ fn Train.advance(edit self, speeds: [Int]) {
 }
 
 spec fn has_rolled(before: [Vehicle], after: [Vehicle], number: Int, speed: Int) -> Bool {
-  rolled = after[number]
-  rolled.body == before[number].body
-    and rolled.position == before[number].position + rolled.speed
-    and (rolled.speed == speed
-      or (speed < rolled.speed <= 0 and is_touching(after, number))
-      or (0 <= rolled.speed < speed and is_touching(after, number + 1)))
+  moved = after[number].position - before[number].position
+  after[number].body == before[number].body
+    and (moved == speed
+      or (speed < moved <= 0 and is_touching(after, number))
+      or (0 <= moved < speed and is_touching(after, number + 1)))
+}
+
+spec fn is_clear(vehicles: [Vehicle], number: Int) -> Bool {
+  not is_touching(vehicles, number) and not is_touching(vehicles, number + 1)
 }
 
 // Whether there's no gap to the left of this vehicle. The track's ends count as neighbors.
@@ -291,14 +309,50 @@ spec fn is_touching(vehicles: [Vehicle], number: Int) -> Bool {
 }
 
 // The springs nearly always keep vehicles apart. In a crash that's too much for them, a vehicle
-// stops against its neighbor, or at the very end of the track.
+// goes only as far as its neighbor, or the very end of the track.
 fn Train.roll(edit self, number: Int, speed: Int) {
   var leftmost = vehicle.first_position, rightmost = vehicle.last_position
   if number > 0 { leftmost = @vehicles[number - 1].position + vehicle.length }
   if number < @wagon_count() { rightmost = @vehicles[number + 1].position - vehicle.length }
 
   edit rolling = @vehicles[number]
-  position = (rolling.position + speed).clamp(leftmost, rightmost)
-  rolling.speed = position - rolling.position
-  rolling.position = position
+  rolling.position = (rolling.position + speed).clamp(leftmost, rightmost)
+}
+
+// Vehicles that have run into each other go on together, and the ends of the track stop them dead.
+fn Train.collide(edit self) {
+  claim @play == old @play and @parted == old @parted
+  claim every n in 0..@vehicles.size {
+    @vehicles[n] == Vehicle { ..(old @vehicles)[n], speed: @vehicles[n].speed }
+  }
+
+  claim every n in 0..@vehicles.size {
+    if is_clear(@vehicles, n) { @vehicles[n] == (old @vehicles)[n] }
+  }
+
+  claim if not is_touching(@vehicles, 0) and not is_touching(@vehicles, @vehicles.size) {
+    momentum(@vehicles) == momentum(old @vehicles)
+  }
+
+  for n in 1..@vehicles.size {
+    invariant momentum(@vehicles) == momentum(old @vehicles)
+    invariant every m in 0..@vehicles.size {
+      @vehicles[m] == Vehicle { ..(old @vehicles)[m], speed: @vehicles[m].speed }
+    }
+
+    invariant every m in 0..@vehicles.size {
+      if is_clear(old @vehicles, m) { @vehicles[m] == (old @vehicles)[m] }
+    }
+
+    if @vehicles[n - 1].position + vehicle.length == @vehicles[n].position {
+      (left, right) = vehicle.speeds_after_meeting(@vehicles[n - 1], @vehicles[n])
+      @vehicles[n - 1].speed = left
+      @vehicles[n].speed = right
+    }
+  }
+
+  edit engine = @vehicles[0]
+  if engine.position == vehicle.first_position { engine.speed = max(engine.speed, 0) }
+  edit tail = @vehicles[@vehicles.size - 1]
+  if tail.position == vehicle.last_position { tail.speed = min(tail.speed, 0) }
 }

@@ -78,6 +78,22 @@ pub fn Vehicle.speed_after(self, force: Int, on: Track) -> Int {
   speed - speed.clamp(-rolling_resistance, rolling_resistance)
 }
 
+// The speeds of two vehicles that are touching. If they were closing, they now go on together.
+pub fn speeds_after_meeting(left: Vehicle, right: Vehicle) -> (Speed, Speed) {
+  claim left.body.grams() * (left.speed - result.0) == right.body.grams() * (result.1 - right.speed)
+
+  // They never stick or rebound, so a meeting can't be a source of energy.
+  claim if left.speed <= right.speed { result == (left.speed, right.speed) }
+  claim if left.speed > right.speed { right.speed <= result.1 <= result.0 <= left.speed }
+
+  // They're left closing at under half a millimeter a second.
+  claim result.0 - result.1 < 500
+
+  // Rounding this once, and not each speed, keeps their momentum exactly.
+  share = max(left.speed - right.speed, 0) / (left.body.grams() + right.body.grams())
+  (left.speed - share * right.body.grams(), right.speed + share * left.body.grams())
+}
+
 // How far a buffer stop is pushed in by it. That's positive at the left end, and negative at the
 // right.
 pub fn Vehicle.buffer_squeeze(self) -> Int {
