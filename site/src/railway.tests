@@ -134,3 +134,17 @@ test "a snatch in the middle of a coal train keeps its momentum, though the wago
   momentum = railway.train.vehicles.sum(it => it.body.grams() * it.speed)
   expect -400_000_000 <= momentum < -385_000_000
 }
+
+test "the engine can back up to a wagon that has run away to the buffer stop" {
+  track = Track.through([300, 300, 300, 300, 300, 300, 300, 300, 300, 200, 0])
+  var railway = Railway(Layout { track, loads: [:coal, :coal, :coal], play: 10, middle: 7500 })
+  railway.snatch(3)
+  railway.run(30_000)
+  expect railway.partings() == [3] and railway.train.vehicles[3].buffer_squeeze() < 0
+
+  railway.throttle = :back
+  railway.run(1000)
+  expect railway.throttle == :back
+  railway.run(15_000)
+  expect railway.partings() == [] and railway.throttle == :off
+}
