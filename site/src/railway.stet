@@ -85,10 +85,24 @@ pub fn Railway.run(edit self, milliseconds: Int, hand: Hand? = none) {
       )
   }
 
+  // The throttle shuts just when the engine, or something still coupled to it, is on the buffer
+  // stop that it's driving toward. A longer run is a series of these.
+  claim if milliseconds == 1 {
+    @throttle == if is_blocked(@train, old @throttle) { :off } else { old @throttle }
+  }
+
   for _ in 0..milliseconds {
     @train.step(@layout.track, @drives(hand))
     @recorder.observe(@train.couplings())
     if @has_arrived() { @throttle = :off }
+  }
+}
+
+spec fn is_blocked(train: Train, throttle: Throttle) -> Bool {
+  any n in 0..train.vehicles.size {
+    squeeze = train.vehicles[n].buffer_squeeze()
+    ((throttle == :ahead and squeeze > 0) or (throttle == :back and squeeze < 0))
+      and every joint in 1..=n { not train.coupling(joint).is_parted }
   }
 }
 
