@@ -47,6 +47,8 @@ and recorder.stet.
   latches in the step that brings it back to the middle of its play, and isn't pulling when it does.
 - A nudge, a snatch or a new load changes no vehicle but the one that it's for, and a bend changes
   none. As time runs, only the engine with its throttle open and a vehicle that's held are driven.
+- The throttle shuts itself off just when the engine, or a wagon that's still coupled to it, is on
+  the buffer stop that it's driving toward. That's proved for each single millisecond.
 - A vehicle with no force on it picks up speed only downhill or away from a buffer stop.
 - The recorder's hardest pull is the greatest that it has been shown, and it misses no parting.
 - A post of the track goes to the height that it's given, and is never more than 350 mm above or

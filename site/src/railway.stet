@@ -91,7 +91,12 @@ pub fn Railway.run(edit self, milliseconds: Int, hand: Hand? = none) {
     @throttle == if is_blocked(@train, old @throttle) { :off } else { old @throttle }
   }
 
-  for _ in 0..milliseconds {
+  for done in 0..milliseconds {
+    invariant if done == 0 { @throttle == old @throttle }
+    invariant if done == 1 {
+      @throttle == if is_blocked(@train, old @throttle) { :off } else { old @throttle }
+    }
+
     @train.step(@layout.track, @drives(hand))
     @recorder.observe(@train.couplings())
     if @has_arrived() { @throttle = :off }
@@ -117,11 +122,14 @@ fn Railway.drives(self, hand: Hand?) -> List<Drive> {
   drives
 }
 
-// Whether the train has met the buffer stop that the engine is driving it toward.
+// Whether the train has met the buffer stop that the engine is driving it toward. Wagons that
+// have parted from it don't count.
 fn Railway.has_arrived(self) -> Bool {
+  claim result == is_blocked(@train, @throttle)
+
   match @throttle {
     :ahead => @train.vehicles[0].buffer_squeeze() > 0
-    :back => @train.vehicles[@train.wagon_count()].buffer_squeeze() < 0
+    :back => @train.vehicles[@train.wagon_count()].buffer_squeeze() < 0 and @partings().is_empty()
     :off => false
   }
 }
