@@ -35,3 +35,19 @@ test "a bang is drawn as the bump passes, and then fades" {
   expect tab.count(css("#closeup .burst")) > 0
   expect becomes_true(5s, () => tab.count(css("#closeup .burst")) == 0)
 }
+
+test "the chosen wagon's arrow and words are in the picture, in a dip, on a hump and at an end" {
+  (heights, middle, wagon) = each(
+    ("700.700.700.700.350.0.350.700.700.700.700", 5000, 2),
+    ("0.0.0.0.0.350.0.0.0.0.0", 5000, 2),
+    ("0.350.700.700.700.700.700.700.700.700.700", 0, 1),
+  )
+  tab = open_page(address: "/?railway={heights}-cccc-10-{middle}-even")
+  tab.type("Chosen wagon", "{wagon}")
+  wait(2s)
+  frame = tab.bounding_box(css("#closeup"))
+  for part in [".chosen", "[data-coupling='{wagon}'] .tag", "[data-coupling='{wagon + 1}'] .tag"] {
+    box = tab.bounding_box(css("#closeup {part}"))
+    expect frame.y <= box.y and box.y + box.height <= frame.y + frame.height
+  }
+}
