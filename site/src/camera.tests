@@ -1,4 +1,4 @@
-import ./track { Track }
+import ./track { Height, Post, Track }
 
 test "a point of the picture is found on the table when the camera leans" {
   // Leaning by 30 degrees, 250 units to the right is 200 mm up that slope.
@@ -18,4 +18,34 @@ test "a vehicle at either buffer stop is in the picture" {
   along = each(36.0, 9964.0)
   near_end = Camera(Rail(Track.level()), along, each(420.0, 1200.0))
   expect (along - near_end.focus.x).abs() + 36.0 < near_end.span() / 2.0
+}
+
+fn is_in_picture(shot: Camera, place: Pose) -> Bool {
+  corner = shot.place_at(0.0, 0.0)
+  (x, y) = (place.x - corner.x, place.height - corner.height)
+  (sine, cosine) = (shot.focus.slope.sin(), shot.focus.slope.cos())
+  0.0 <= (x * cosine + y * sine) * zoom <= shot.width
+    and 0.0 <= (x * sine - y * cosine) * zoom <= height
+}
+
+type Width = Int where 420 <= it <= 1200
+
+// The arrow's top is 70 mm above the rail. A word reaches 33 mm below it, and 78 mm to each side.
+test "wherever a vehicle is on any track, its arrow and its couplings' words are in the picture" (
+  bends: List<(Post, Height)>,
+  width: Width,
+) {
+  var bent = Track.level()
+  for (post, level) in bends { bent.bend(post, level) }
+
+  rail = Rail(bent)
+  for along in 36..=9964 by 73 {
+    shot = Camera(rail, F64(along), F64(width))
+    expect is_in_picture(shot, rail.at(F64(along)).raised(70.0))
+    for side in [-78, -22, 22, 78] {
+      if 36 < along + side < 9964 {
+        expect is_in_picture(shot, rail.at(F64(along + side)).raised(-33.0))
+      }
+    }
+  }
 }
