@@ -73,6 +73,8 @@ These are **only tested**.
   promised for a train that's moving: one that runs down a hill can part with no nudge at all.
 - The motion is believable: bumps travel and echo, momentum is passed along, and a train stretches on
   a hump and bunches in a dip.
+- Once the close-up has caught up with the chosen wagon, that and its couplings' words are inside the
+  picture, on any track.
 - Each 20 ms of the chart has the ink of its strongest force.
 - Dragging, bending, loading, the buttons, the keys and links do what they say, and a drag that's
   interrupted lets go.

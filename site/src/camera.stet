@@ -11,6 +11,12 @@ const zoom = 1.25
 // The camera leans by this share of the slope, which keeps a train on a hill in the picture.
 const lean = 0.55
 
+// A vehicle needs this many millimeters above the rail for its arrow. Its couplings' words need so
+// many below, and to each side.
+const headroom = 74.0
+const footroom = 37.0
+const elbow_room = 80.0
+
 // `along` is the point of the track that it looks at, and `focus` is where that is on the table.
 pub data Camera { along: F64, focus: Pose, width: F64 }
 
@@ -27,7 +33,21 @@ pub fn Camera.new(rail: Rail, along: F64, width: F64) -> Camera {
     slope: lean * (right.height - left.height).atan2(right.x - left.x),
   }
 
-  Camera { along: aim, focus, width }
+  // On a sharp hump or in a dip, it moves up or down just enough to keep its subject in the
+  // picture.
+  top = height_above(focus, rail.at(along).raised(headroom))
+  feet = [-elbow_room, 0.0, elbow_room].map(side => rail.at(along + side).raised(-footroom))
+  var lift = max(0.0, top - eye_level / zoom)
+  for foot in feet {
+    lift = min(lift, height_above(focus, foot) + (height - eye_level) / zoom)
+  }
+
+  Camera { along: aim, focus: focus.raised(lift), width }
+}
+
+// This is measured square to the camera's lean.
+fn height_above(focus: Pose, place: Pose) -> F64 {
+  (place.height - focus.height) * focus.slope.cos() - (place.x - focus.x) * focus.slope.sin()
 }
 
 // Moves the camera's aim toward its subject. It lags a little, so that a jolt moves the wagon and
