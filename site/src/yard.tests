@@ -70,3 +70,10 @@ test "changing the length keeps the free play and the track, and changing the pl
   expect drawn_loads(tab, "#overview", [20, 21]) == ["empty", "coal"]
   expect tab.attribute("Height of post 2", "aria-valuenow") == "350"
 }
+
+test "sliding the length down and up again doesn't change the loads" {
+  tab = open_level_line()
+  tab.type("Wagons", "10")
+  tab.type("Wagons", "40")
+  expect drawn_loads(tab, "#overview", [10, 11, 20, 21]) == ["empty", "empty", "empty", "coal"]
+}
