@@ -1,5 +1,6 @@
 import test_tabs { BrowserTab, css, wait }
 import ./helpers { open_level_line, place }
+import ./train
 
 with test_tabs
 
@@ -76,4 +77,26 @@ test "sliding the length down and up again doesn't change the loads" {
   tab.type("Wagons", "10")
   tab.type("Wagons", "40")
   expect drawn_loads(tab, "#overview", [10, 11, 20, 21]) == ["empty", "empty", "empty", "coal"]
+}
+
+type Length = Int where 1 <= it <= train.max_wagons
+
+test "a wagon's load changes only when it's loaded, whatever the sliders do" (
+  moves: [(Length, Cargo, u8); 3],
+) {
+  set_time_limit(120s)
+  tab = open_level_line()
+  var known = List.filled_by(40, index => if index < 20 { Cargo.empty } else { Cargo.coal })
+  for (length, cargo, at) in moves {
+    tab.click("{cargo.label} {cargo.grams} g")
+    tab.type("Wagons", "{length}")
+    while known.size < length { known.push(cargo) }
+
+    index = Int(at) % length
+    tab.click("Wagon {index + 1}: {known[index].name}")
+    known[index] = cargo
+    tab.type("Free play", "{at % 17}")
+    expect drawn_loads(tab, "#overview", List.filled_by(length, n => n + 1))
+      == known[..length].map(it => "{it.name}")
+  }
 }
