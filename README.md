@@ -14,7 +14,8 @@ are experimental, and this one has only been tried in Chromium.
   harder you pull. Or choose a wagon and press Nudge or Snatch, or open the engine's throttle.
 - **Bend the track** by the knobs under it, with a pointer or the up and down keys.
 - **Make up the train** from 1 to 60 wagons, with four loads and 0 to 16 mm of free play. Changing
-  its length or its free play stands it back at its start, as Reset does.
+  its length or its free play stands it back at its start, as Reset does. Wagons that you cut off
+  come back with their loads, until you open another railway or reload.
 - **Read the chart.** Each row is a coupling. Red is a pull, blue is a push, and a slanting streak is
   a jolt on its way. Slow helps you to follow one, and Sound lets you hear it.
 - **A pull of over 6 N parts a coupling.** It latches again when its halves are pushed together.

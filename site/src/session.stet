@@ -19,6 +19,9 @@ pub var railway = scenes.open(:hills)
 // This is none once the player has changed the track or the train.
 pub var scene: Scene? = :hills
 
+// The wagons that have been cut off the tail wait here in order, so that no load is lost.
+var siding: List<Cargo> = []
+
 // For someone who has asked for less motion, nothing moves until they make it.
 pub var is_paused = Window.matches_media("(prefers-reduced-motion: reduce)")
 pub var is_slow = false
@@ -66,6 +69,7 @@ task run_railway {
 
 pub fn open(next: Scene) {
   @scene = next
+  @siding = []
   @is_paused = false
   set_up(scenes.open(next), scenes.star(next))
 }
@@ -94,13 +98,13 @@ pub fn load(from: Int, to: Int, cargo: Cargo) {
   @scene = none
 }
 
-// Any wagons that are added carry `cargo`.
+// Wagons come back from the siding first, and any new ones carry `cargo`.
 pub fn set_length(wagons: Size, cargo: Cargo) {
-  layout = @railway.layout
-  rebuild(Layout {
-    ..layout,
-    loads: List.filled_by(wagons, index => layout.loads.get(index) else cargo),
-  })
+  var stock = @railway.layout.loads + @siding
+  while stock.size < wagons { stock.push(cargo) }
+
+  @siding = stock[wagons..]
+  rebuild(Layout { ..@railway.layout, loads: stock[..wagons] })
 }
 
 pub fn set_play(play: Play) { rebuild(Layout { ..@railway.layout, play }) }

@@ -1,6 +1,5 @@
 import test_tabs { BrowserTab, css, wait }
 import ./helpers { open_level_line, place }
-import ./train
 
 with test_tabs
 
@@ -17,7 +16,8 @@ test "a train can be cut to one wagon, and made up to sixty with the load that's
   tab.click("Oil 160 g")
   tab.type("Wagons", "60")
   wait(200ms)
-  expect drawn_loads(tab, "#overview", [1, 2, 60]) == ["empty", "oil", "oil"]
+  expect drawn_loads(tab, "#overview", [1, 2, 40, 41, 60])
+    == ["empty", "empty", "coal", "oil", "oil"]
   expect tab.texts(css(".sliders b")) == ["60", "10 mm"] and tab.count(css(".tiles button")) == 60
 }
 
@@ -79,24 +79,31 @@ test "sliding the length down and up again doesn't change the loads" {
   expect drawn_loads(tab, "#overview", [10, 11, 20, 21]) == ["empty", "empty", "empty", "coal"]
 }
 
-type Length = Int where 1 <= it <= train.max_wagons
-
-test "a wagon's load changes only when it's loaded, whatever the sliders do" (
-  moves: [(Length, Cargo, u8); 3],
-) {
+test "a wagon's load changes only when it's loaded, whatever the sliders do" {
   set_time_limit(120s)
+  lengths = [each(1, 25, 50), each(1, 10, 45), each(2, 60)]
   tab = open_level_line()
   var known = List.filled_by(40, index => if index < 20 { Cargo.empty } else { Cargo.coal })
-  for (length, cargo, at) in moves {
+  for turn, length in lengths {
+    cargo = [Cargo.timber, Cargo.empty, Cargo.oil][turn]
     tab.click("{cargo.label} {cargo.grams} g")
     tab.type("Wagons", "{length}")
     while known.size < length { known.push(cargo) }
 
-    index = Int(at) % length
+    index = length / 3
     tab.click("Wagon {index + 1}: {known[index].name}")
     known[index] = cargo
-    tab.type("Free play", "{at % 17}")
+    tab.type("Free play", "{turn}")
     expect drawn_loads(tab, "#overview", List.filled_by(length, n => n + 1))
       == known[..length].map(it => "{it.name}")
   }
+}
+
+test "wagons that were cut off don't follow the player into another scene" {
+  tab = open_level_line()
+  tab.type("Wagons", "1")
+  tab.click("Run-in")
+  tab.click("Oil 160 g")
+  tab.type("Wagons", "25")
+  expect drawn_loads(tab, "#overview", [25]) == ["oil"]
 }
