@@ -24,3 +24,18 @@ test "a damaged link says so, and opens the first scene" {
   expect tab.is_visible("That link's railway couldn't be read.")
   expect tab.texts(css(".scenes [aria-pressed=true]")) == ["Over the hills"]
 }
+
+test "the player's own railway is still there after a reload, or a look at a scene" {
+  tab = open_level_line()
+  tab.type("Wagons", "2")
+  tab.press_in("Height of post 2", "up")
+  if each(true, false) {
+    tab.reload()
+  } else {
+    tab.click("Run-in")
+    tab.back()
+  }
+
+  expect tab.texts(css(".sliders b")) == ["2", "10 mm"]
+  expect tab.attribute("Height of post 2", "aria-valuenow") == "350"
+}
