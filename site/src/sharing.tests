@@ -1,4 +1,4 @@
-import test_tabs { css }
+import test_tabs { BrowserTab, css }
 import ./helpers { open_level_line, open_page }
 
 with test_tabs
@@ -38,4 +38,44 @@ test "the player's own railway is still there after a reload, or a look at a sce
 
   expect tab.texts(css(".sliders b")) == ["2", "10 mm"]
   expect tab.attribute("Height of post 2", "aria-valuenow") == "350"
+}
+
+// All that the page shows of the track, the loads, the free play and the scene.
+fn on_show(tab: BrowserTab) -> List<Text> {
+  heights =
+    List.filled_by(11, n => tab.attribute("Height of post {n + 1}", "aria-valuenow") else "")
+  loads = List.filled_by(
+    tab.count(css(".tiles button")),
+    n => tab.name_of(css(".tiles :nth-child({n + 1})")),
+  )
+  heights + loads + tab.texts(css(".sliders b, .scenes [aria-pressed=true]"))
+}
+
+type Change = bend | load | load_all | length | play | scene
+
+fn make(tab: BrowserTab, change: Change) {
+  match change {
+    :bend => tab.press_in("Height of post 3", "down")
+    :load => tab.click(css(".tiles :nth-child(2)"))
+    :load_all => tab.click("Load all")
+    :length => tab.type("Wagons", "7")
+    :play => tab.type("Free play", "3")
+    :scene => tab.click("Run-in")
+  }
+}
+
+test "every kind of change outlasts a reload, and Back and Forward undo and redo it" {
+  set_time_limit(120s)
+  tab = open_page(address: each("/", "/?railway=0.0.200.0.0.0.0.0.0.0.0-tet-10-5000-even"))
+  before = on_show(tab)
+  make(tab, each(Change.all))
+  after = on_show(tab)
+  expect after != before
+
+  tab.back()
+  expect on_show(tab) == before
+  tab.forward()
+  expect on_show(tab) == after
+  tab.reload()
+  expect on_show(tab) == after
 }
