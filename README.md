@@ -21,7 +21,9 @@ are experimental, and this one has only been tried in Chromium.
 - **A pull of over 6 N parts a coupling.** It latches again when its halves are pushed together.
 
 The six scenes along the top each show one thing that slack does, and replace the track and the
-train. Nothing is saved in the browser, but Copy link keeps a track and a train in an address.
+train. The address keeps the track, the loads and the free play, so a reload stands the same train
+back at its start, and Copy link shares it. The browser's Back undoes a change or a scene in the
+same way. Nothing else is saved.
 
 The model takes a step each millisecond, in whole numbers. Past its free play a coupling is a lightly
 damped spring, and wagons that squeeze it flat hit each other and go on together. Gravity is about a
@@ -79,6 +81,7 @@ These are **only tested**.
 - Each 20 ms of the chart has the ink of its strongest force.
 - Dragging, bending, loading, the buttons, the keys and links do what they say, and a drag that's
   interrupted lets go.
+- Each kind of change outlasts a reload, and the browser's Back and Forward undo and redo it.
 - The scenes play out without parting the train, apart from Breakaway.
 
 The sound is run by a test, but nobody has listened to it.
@@ -89,7 +92,7 @@ The sound is run by a test, but nobody has listened to it.
 |-|-|
 | The rules, with no vars or views | coupling, track, vehicle, train, recorder, railway, scenes, link |
 | Geometry | rail, camera, grip, plan |
-| State | session, screen, keys, sound, sharing |
+| State | session, address, screen, keys, sound, sharing |
 | Views | app, closeup, scenery, stock, overview, posts, mark, band, chart, toolbar, yard, guide |
 
 The page uses Stet's look, icons, toasts and shortcuts. It leaves out these parts:

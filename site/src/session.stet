@@ -1,7 +1,11 @@
 // The railway that's on the page, and the loop that runs it.
+import router
+import widgets/toasts
+import ./address
 import ./camera { Camera }
 import ./coupling { Play }
 import ./grip { Grip, Touch }
+import ./link
 import ./rail { Rail, millimeters }
 import ./railway { Direction, Layout, Railway, Throttle }
 import ./scenes { Scene }
@@ -67,15 +71,47 @@ task run_railway {
   }
 }
 
+task follow_address {
+  restart on router.url
+
+  // Any other change of address was made here, to match the page.
+  if router.arrival is not :loaded | :back_forward { return }
+  if address.layout_code() is some(code) {
+    if link.parse(code) is some(layout) {
+      @scene = none
+      @siding = []
+      rebuild(layout)
+      return
+    }
+
+    toasts.show("That link's railway couldn't be read.", kind: :error)
+  }
+
+  if @scene != address.scene() { show(address.scene()) }
+}
+
 pub fn open(next: Scene) {
+  show(next)
+  address.keep_scene(next)
+  @is_paused = false
+}
+
+fn show(next: Scene) {
   @scene = next
   @siding = []
-  @is_paused = false
   set_up(scenes.open(next), scenes.star(next))
 }
 
+// Every change that the player makes to the layout ends with this.
+fn keep_change(control: Str) {
+  @scene = none
+  address.keep_layout(@railway.layout, control)
+}
+
 // Stands the train back at its start, whole and still.
-pub fn reset() { set_up(Railway(@railway.layout), @chosen) }
+pub fn reset() { rebuild(@railway.layout) }
+
+fn rebuild(take layout: Layout) { set_up(Railway(layout), @chosen) }
 
 fn set_up(take next: Railway, star: Int) {
   choose(min(star, next.train.wagon_count()))
@@ -86,7 +122,7 @@ fn set_up(take next: Railway, star: Int) {
 pub fn bend(post: Post, height: Height) {
   if @track.heights[post] == height { return }
   @railway.bend(post, height)
-  @scene = none
+  keep_change("post {post}")
 }
 
 // Loads the wagons from one number to another, which may be in either order.
@@ -95,7 +131,7 @@ pub fn load(from: Int, to: Int, cargo: Cargo) {
     if min(from, to) <= wagon <= max(from, to) { @railway.load(wagon, cargo) }
   }
 
-  @scene = none
+  keep_change("wagon {from}")
 }
 
 // Wagons come back from the siding first, and any new ones carry `cargo`.
@@ -105,13 +141,12 @@ pub fn set_length(wagons: Size, cargo: Cargo) {
 
   @siding = stock[wagons..]
   rebuild(Layout { ..@railway.layout, loads: stock[..wagons] })
+  keep_change("length")
 }
 
-pub fn set_play(play: Play) { rebuild(Layout { ..@railway.layout, play }) }
-
-pub fn rebuild(take layout: Layout) {
-  @scene = none
-  set_up(Railway(layout), @chosen)
+pub fn set_play(play: Play) {
+  rebuild(Layout { ..@railway.layout, play })
+  keep_change("free play")
 }
 
 pub fn choose(number: Int) {

@@ -1,12 +1,9 @@
 // Sharing a railway by a link.
 import browser
 import icons { Icon }
-import router
 import widgets/toasts
-import ./link
+import ./address
 import ./session
-
-const parameter = "railway"
 
 pub view ShareButton() {
   <button class="small ghost" on.click={share()}><Icon name={icons.link}/>"Copy link"</button>
@@ -15,20 +12,11 @@ pub view ShareButton() {
 action share() {
   skip if running
 
-  code = link.write(session.railway.layout)
-  address = "{window.location.origin}{window.location.pathname}?{parameter}={code}"
-  if await Clipboard.write(address) {
+  query = address.of_layout(session.railway.layout)
+  url = "{window.location.origin}{window.location.pathname}{query}"
+  if await Clipboard.write(url) {
     toasts.show("Copied a link to this track and train.", kind: :success)
   } else {
-    toasts.show("The link couldn't be copied, so here it is: {address}", duration: 0s)
-  }
-}
-
-task open_shared_railway {
-  code = router.query(parameter) else return
-  if link.parse(code) is some(layout) {
-    session.rebuild(layout)
-  } else {
-    toasts.show("That link's railway couldn't be read.", kind: :error)
+    toasts.show("The link couldn't be copied, so here it is: {url}", duration: 0s)
   }
 }

@@ -1,4 +1,4 @@
-import test_tabs { BrowserTab, css }
+import test_tabs { BrowserTab, css, wait }
 import ./helpers { open_level_line, open_page }
 
 with test_tabs
@@ -78,4 +78,28 @@ test "every kind of change outlasts a reload, and Back and Forward undo and redo
   expect on_show(tab) == after
   tab.reload()
   expect on_show(tab) == after
+}
+
+test "one Back undoes a whole drag, and brings back the posts that it moved" {
+  tab = open_level_line()
+  tab.press_in("Height of post 5", "down")
+  before = on_show(tab)
+  tab.point_at(css("#overview"), 600.0, 118.0)
+  tab.pointer_down()
+  for y in [90.0, 50.0, 118.0] { tab.point_at(css("#overview"), 600.0, y) }
+
+  tab.pointer_up()
+  expect on_show(tab) != before
+  tab.back()
+  expect on_show(tab) == before
+}
+
+test "keeping a change in the address doesn't set the train up again" {
+  tab = open_level_line()
+  tab.click("Snatch")
+  wait(200ms)
+  tab.click("Load all")
+  tab.press_in("Height of post 2", "up")
+  wait(200ms)
+  expect tab.texts(css("#hardest b")) == ["too hard"] and tab.is_focused("Height of post 2")
 }
