@@ -37,3 +37,11 @@ test "the keys snatch, pause and reset" {
   tab.press("r")
   expect tab.texts(css("#closeup [data-coupling='1'] .tag")) == ["slack"]
 }
+
+test "a key that's held drags the chosen wagon, and the train with it" {
+  tab = open_level_line()
+  (held, engine) = (place(tab, 20), place(tab, 0))
+  tab.key_down("c")
+  wait(3s)
+  expect place(tab, 20) > held + 50.0 and place(tab, 0) > engine + 50.0
+}

@@ -52,3 +52,10 @@ test "a knob is let go if it loses the focus or its pointer is canceled" {
   tab.point_at(css("#overview"), 600.0, 103.0)
   expect heights(tab)[2] == "400"
 }
+
+test "the left and right keys move a post by as little as a pointer can" {
+  (key, level) = each(("left", "290"), ("right", "310"))
+  tab = open_level_line()
+  tab.press_in("Height of post 6", key)
+  expect heights(tab)[2] == level
+}
