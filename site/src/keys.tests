@@ -1,5 +1,5 @@
 import test_tabs { css, wait }
-import ./helpers { open_level_line, place }
+import ./helpers { open_level_line, open_page, place }
 
 with test_tabs
 
@@ -44,4 +44,44 @@ test "a key that's held drags the chosen wagon, and the train with it" {
   tab.key_down("c")
   wait(3s)
   expect place(tab, 20) > held + 50.0 and place(tab, 0) > engine + 50.0
+}
+
+test "the keys tow the train either way by any vehicle, without parting it" {
+  set_time_limit(120s)
+  (key, sign) = each(("z", -1.0), ("c", 1.0))
+  vehicle = each(0, 13, 40)
+  tab = open_level_line()
+  tab.click("Pause")
+  tab.type("Chosen wagon", "{vehicle}")
+  before = [0, 40].map(n => place(tab, n))
+  tab.key_down(key)
+  wait(300ms)
+
+  // The pull starts at the chosen vehicle, and hasn't yet reached the far end.
+  expect if vehicle == 40 { place(tab, 0) == before[0] } else { place(tab, 40) == before[1] }
+  wait(4s)
+  expect (place(tab, 0) - before[0]) * sign > 50.0 and (place(tab, 40) - before[1]) * sign > 50.0
+  expect tab.texts(css("#hardest b")) != ["too hard"]
+}
+
+test "a key holds a wagon on a slope, until it comes up or the hold is interrupted" {
+  set_time_limit(120s)
+  tab = open_page(address: "/?railway=0.100.200.300.400.500.600.700.800.900.1000-c-10-5000-even")
+  tab.key_down("x")
+  wait(1s)
+  held = place(tab, 1)
+  wait(2s)
+  expect place(tab, 1).is_near(held, 0.3)
+
+  match each("key", "tab", "choice") {
+    "key" => tab.key_up("x")
+    "tab" => {
+      tab.hide()
+      tab.show()
+    }
+    else => tab.press("q")
+  }
+
+  wait(2s)
+  expect place(tab, 1) < held - 10.0
 }
