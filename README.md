@@ -12,7 +12,9 @@ are experimental, and this one has only been tried in Chromium.
 
 - **Drag any wagon,** in the close-up or on the whole line. The further ahead of it you get, the
   harder you pull. Or choose a wagon and press Nudge or Snatch, or open the engine's throttle.
-- **Bend the track** by the knobs under it, with a pointer or the up and down keys.
+  Hold Z or C to drag the chosen wagon, and X to hold it back.
+- **Bend the track** by the knobs under it, with a pointer or the arrow keys. Up and down move a post
+  by 50 mm, and left and right by 10.
 - **Make up the train** from 1 to 60 wagons, with four loads and 0 to 16 mm of free play. Changing
   its length or its free play stands it back at its start, as Reset does. Wagons that you cut off
   come back with their loads, until you open another railway or reload.

@@ -11,7 +11,7 @@ import ./toolbar { Toolbar }
 import ./yard { Yard }
 
 view Page() {
-  <main class="light" on.keydown={keys.press(event)}>
+  <main class="light" on.keydown={keys.press(event)} on.keyup={keys.release(event)}>
     <header>
       <h1>"Slack in a Freight Train"</h1>
       <SceneButtons/>

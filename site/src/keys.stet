@@ -2,12 +2,28 @@
 import widgets/shortcuts { Command }
 import ./session
 
-pub type Shortcut = nudge_left | nudge_right | snatch | previous | next | pause | reset
+// This is an ordinary drag, at half a meter a second.
+const drag_effort = 200
+
+pub type Shortcut =
+  | nudge_left
+  | nudge_right
+  | snatch
+  | drag_left
+  | hold
+  | drag_right
+  | previous
+  | next
+  | pause
+  | reset
 
 pub const commands: List<Command<Shortcut>> = [
   Command { id: :nudge_left, label: "Nudge to the left", keys: "a" },
   Command { id: :nudge_right, label: "Nudge to the right", keys: "d" },
   Command { id: :snatch, label: "Snatch the wagon", keys: "s" },
+  Command { id: :drag_left, label: "Drag to the left, while held", keys: "z" },
+  Command { id: :hold, label: "Hold the wagon back, while held", keys: "x" },
+  Command { id: :drag_right, label: "Drag to the right, while held", keys: "c" },
   Command { id: :previous, label: "Choose the wagon ahead", keys: "q" },
   Command { id: :next, label: "Choose the wagon behind", keys: "e" },
   Command { id: :pause, label: "Pause or play", keys: "p" },
@@ -25,9 +41,14 @@ pub fn press(event: KeyEvent) {
     :nudge_left => session.nudge(:left)
     :nudge_right => session.nudge(:right)
     :snatch => session.snatch()
+    :drag_left => session.grab_by_key(event.code, -drag_effort)
+    :hold => session.grab_by_key(event.code, 0)
+    :drag_right => session.grab_by_key(event.code, drag_effort)
     :previous => session.choose(max(session.chosen - 1, 0))
     :next => session.choose(min(session.chosen + 1, session.railway.train.wagon_count()))
     :pause => session.toggle_pause()
     :reset => session.reset()
   }
 }
+
+pub fn release(event: KeyEvent) { session.let_go_of_key(event.code) }

@@ -85,3 +85,14 @@ test "a key holds a wagon on a slope, until it comes up or the hold is interrupt
   wait(2s)
   expect place(tab, 1) < held - 10.0
 }
+
+test "a key goes on dragging when another key comes up" {
+  tab = open_level_line()
+  tab.type("Wagons", "1")
+  tab.key_down("z")
+  tab.key_down("c")
+  tab.key_up("z")
+  start = place(tab, 1)
+  wait(1s)
+  expect place(tab, 1) > start + 40.0
+}

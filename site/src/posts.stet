@@ -9,6 +9,7 @@ import ./track { Post }
 const drop = 21.0
 
 const key_step = 50
+const fine_key_step = 10
 
 pub view Posts() {
   for post in 0..track.post_count { <Knob post={post}/> }
@@ -59,6 +60,8 @@ view Knob(post: Post) {
       on.blur={@hold = none}
       on.keydown.up.prevent={raise(key_step)}
       on.keydown.down.prevent={raise(-key_step)}
+      on.keydown.right.prevent={raise(fine_key_step)}
+      on.keydown.left.prevent={raise(-fine_key_step)}
     >
       <circle class="reach" r="15" cy="2"/>
       <circle class="face" r="9"/>

@@ -7,7 +7,7 @@ import ./coupling { Play }
 import ./grip { Grip, Touch }
 import ./link
 import ./rail { Rail, millimeters }
-import ./railway { Direction, Layout, Railway, Throttle }
+import ./railway { Direction, Hand, Layout, Railway, Throttle }
 import ./scenes { Scene }
 import ./screen
 import ./track { Height, Post }
@@ -37,6 +37,10 @@ live chosen_along = millimeters(@railway.train.vehicles[@chosen].position)
 
 pub var grip: Grip? = none
 
+// A key that's down, and is dragging a vehicle in place of a pointer.
+data KeyGrip { code: Text, hand: Hand }
+var key_grip: KeyGrip? = none
+
 // How far along the track the close-up is looking, in millimeters.
 var gaze = @chosen_along
 
@@ -63,7 +67,7 @@ task run_railway {
     owed += elapsed * @pace
     milliseconds = owed.floor().to_int_clamped()
     owed -= F64(milliseconds)
-    hand = @grip?.hand(@poses)
+    hand = if @grip is some(held) { held.hand(@poses) } else { @key_grip?.hand }
     if milliseconds > 0 { @railway.run(milliseconds, hand: hand) }
 
     // The close-up keeps still under a hand, or the pointer's place would run away with the wagon.
@@ -151,12 +155,17 @@ pub fn set_play(play: Play) {
 
 pub fn choose(number: Int) {
   @chosen = number
+  drop_everything()
+}
+
+fn drop_everything() {
   @grip = none
+  @key_grip = none
 }
 
 pub fn grab(number: Int, touch: Touch) {
   if @grip is some(held) and held.touch.pointer != touch.pointer { return }
-  @chosen = number
+  choose(number)
   @grip = Grip(number, @poses, touch)
 }
 
@@ -173,11 +182,20 @@ pub fn let_go(pointer: Int) {
   if @grip?.touch.pointer == pointer { @grip = none }
 }
 
-// A button that's released in another window may never be reported.
+pub fn grab_by_key(code: Str, effort: Int) {
+  @key_grip = KeyGrip { code, hand: Hand { vehicle: @chosen, effort } }
+  @is_paused = false
+}
+
+pub fn let_go_of_key(code: Str) {
+  if @key_grip is some(held) and held.code == code { @key_grip = none }
+}
+
+// A button or a key that's released in another window may never be reported.
 task let_go_on_leaving {
   loop {
     await Window.wait_for(["blur"])
-    @grip = none
+    drop_everything()
   }
 }
 
