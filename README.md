@@ -54,14 +54,16 @@ and recorder.stet.
   none. As time runs, only the engine with its throttle open and a vehicle that's held are driven.
 - The throttle shuts itself off just when the engine, or a wagon that's still coupled to it, is on
   the buffer stop that it's driving toward. That's proved for each single millisecond.
-- A vehicle with no force on it picks up speed only downhill or away from a buffer stop.
+- A vehicle with no force on it picks up speed only downhill or away from a buffer stop. Clear of
+  the stops, forces and gravity act on it by Newton's law, on any slope, give or take friction.
 - The recorder's hardest pull is the greatest that it has been shown, and it misses no parting.
 - A post of the track goes to the height that it's given, and is never more than 350 mm above or
-  below its neighbor. The others move only as far as they must.
+  below its neighbor. The others move only as far as they must. Between two posts the track never
+  slopes against them, and it's level if they are.
 
 **Where the proofs stop.** They're about calls that return. Sums and indexes that the compiler
 couldn't prove safe are checked at run time, as is the number of a wagon or a coupling. The proofs
-say nothing of what's drawn, of which call a control makes, or of the slope between two posts. That
+say nothing of what's drawn, of which call a control makes, or of how steep a slope is. That
 each millisecond takes one step, which the recorder is then shown, is only tested.
 
 These are **only tested**.

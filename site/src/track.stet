@@ -64,12 +64,37 @@ fn within(height: Height, reach: Size, anchor: Height) -> Height {
 // How steeply the track climbs to the right, in millionths, at `along` millimeters from its left
 // end. Between two posts it follows a cubic curve.
 pub fn Track.grade(self, along: Distance) -> Int {
+  // Between two posts it never slopes against them, so it has no hump or dip that nobody made.
+  spec before = min(along / 1000, 9)
+  claim if @heights[before + 1] >= @heights[before] { result >= 0 }
+  claim if @heights[before + 1] <= @heights[before] { result <= 0 }
+
   post = min(along / span, post_count - 2)
   (done, left) = (along - post * span, (post + 1) * span - along)
   between = 6 * @rise_after(post) * done * left
   leaving = @tilt(post) * left * (left - 2 * done)
   arriving = @tilt(post + 1) * done * (done - 2 * left)
+  if @rise_after(post) >= 0 {
+    proof never_falls(@rise_after(post), @tilt(post), @tilt(post + 1), done, left)
+  } else {
+    proof never_falls(-@rise_after(post), -@tilt(post), -@tilt(post + 1), done, left)
+  }
+
   (between + leaving + arriving) / span
+}
+
+// A rising cubic doesn't dip, if neither end is more than twice as steep as the whole.
+proof fn never_falls(rise: Int, first: Int, last: Int, done: Int, left: Int) {
+  require 0 <= first <= 2 * rise and 0 <= last <= 2 * rise and done >= 0 and left >= 0
+
+  claim 6 * rise * done * left + first * left * (left - 2 * done) + last * done * (done - 2 * left)
+    >= 0
+
+  least = min(first, last)
+  prove least * (left - done) * (left - done) >= 0
+  prove (first - least) * left * left >= 0
+  prove (last - least) * done * done >= 0
+  prove (6 * rise - 2 * first - 2 * last + 2 * least) * done * left >= 0
 }
 
 fn Track.rise_after(self, post: Int) -> Int { @heights[post + 1] - @heights[post] }
@@ -77,7 +102,14 @@ fn Track.rise_after(self, post: Int) -> Int { @heights[post + 1] - @heights[post
 // The slope at a post, as the rise over one span. The track is level at its ends, on a summit and
 // in a dip. Elsewhere the harmonic mean keeps it from overshooting the next post.
 fn Track.tilt(self, post: Post) -> Int {
+  claim if post > 0 { is_up_to_twice(result, @rise_after(post - 1)) }
+  claim if post < post_count - 1 { is_up_to_twice(result, @rise_after(post)) }
+
   if post == 0 or post == post_count - 1 { return 0 }
   (before, after) = (@rise_after(post - 1), @rise_after(post))
   if before * after <= 0 { 0 } else { 2 * before * after / (before + after) }
+}
+
+spec fn is_up_to_twice(tilt: Int, rise: Int) -> Bool {
+  0 <= tilt <= 2 * rise or 2 * rise <= tilt <= 0
 }

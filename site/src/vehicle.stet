@@ -69,6 +69,11 @@ pub fn Vehicle.speed_after(self, force: Int, on: Track) -> Int {
   // On the level, a force acts by Newton's law, give or take friction.
   claim if is_clear and grade == 0 { -16 <= result - @speed - force / @body.grams() <= 16 }
 
+  // On a hill it acts just the same, and gravity adds 0.8 m/s² for each unit of slope.
+  claim if is_clear {
+    -16 <= result - @speed - force / @body.grams() + grade / 1250 <= 16
+  }
+
   // Left to itself, it never picks up speed except downhill, or away from a buffer stop.
   claim if force == 0 and result > max(@speed, 0) { grade < 0 or @buffer_squeeze() > 0 }
   claim if force == 0 and result < min(@speed, 0) { grade > 0 or @buffer_squeeze() < 0 }
