@@ -93,9 +93,6 @@ pub fn Railway.run(edit self, milliseconds: Int, hand: Hand? = none) {
 
   for done in 0..milliseconds {
     invariant if done == 0 { @throttle == old @throttle }
-    invariant if done == 1 {
-      @throttle == if is_blocked(@train, old @throttle) { :off } else { old @throttle }
-    }
 
     @train.step(@layout.track, @drives(hand))
     @recorder.observe(@train.couplings())

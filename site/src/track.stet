@@ -90,6 +90,7 @@ proof fn never_falls(rise: Int, first: Int, last: Int, done: Int, left: Int) {
   claim 6 * rise * done * left + first * left * (left - 2 * done) + last * done * (done - 2 * left)
     >= 0
 
+  // The sum comes apart into these four terms, and none of them is negative.
   least = min(first, last)
   prove least * (left - done) * (left - done) >= 0
   prove (first - least) * left * left >= 0

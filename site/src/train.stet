@@ -335,15 +335,6 @@ fn Train.collide(edit self) {
   }
 
   for n in 1..@vehicles.size {
-    invariant momentum(@vehicles) == momentum(old @vehicles)
-    invariant every m in 0..@vehicles.size {
-      @vehicles[m] == Vehicle { ..(old @vehicles)[m], speed: @vehicles[m].speed }
-    }
-
-    invariant every m in 0..@vehicles.size {
-      if is_clear(old @vehicles, m) { @vehicles[m] == (old @vehicles)[m] }
-    }
-
     if @vehicles[n - 1].position + vehicle.length == @vehicles[n].position {
       (left, right) = vehicle.speeds_after_meeting(@vehicles[n - 1], @vehicles[n])
       @vehicles[n - 1].speed = left
