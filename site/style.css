@@ -33,6 +33,9 @@ main {
   max-width: 1440px;
   margin: 0 auto;
   padding: 8px clamp(8px, 2vw, 24px) 24px;
+
+  /* Its class `light` brings a background, against which the scenes' buttons wouldn't show. */
+  background: none;
 }
 
 .panel {
