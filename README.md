@@ -8,6 +8,20 @@ are experimental, and this one has only been tried in Chromium.
     stet test           # some of the tests need Chromium
     stet prove
 
+## Open questions
+
+The spec doesn't settle these.
+
+- **Should only a snatch part a train?** Any pull of over 6 N does, so a heavy train that's left to
+  roll can part untouched, as in `?railway=0.0.150.500.850.500.400.50.0.0.0-cccccccccccccccccccccccccccccccc-14-5000-even`.
+  Stronger couplings would stop that, and would need a harder snatch.
+- **Should Snatch always part it?** It's a fixed blow, which now and then doesn't, as when it knocks
+  the engine into a buffer stop. It could part the coupling outright instead.
+- **Should a finger sweep over the wagons' tiles?** It scrolls the page, so each wagon takes a tap.
+  To sweep, the tiles would have to stop the page from scrolling.
+- **Should a link with too steep a track be refused?** Only one that's edited by hand can have one.
+  Its track is eased to fit, and the page doesn't say so.
+
 ## How to play
 
 - **Drag any wagon,** in the close-up or on the whole line. The further ahead of it you get, the
@@ -40,10 +54,10 @@ and recorder.stet.
   done to the train, and their loads are always the layout's, in the same order.
 - **A coupling is exactly one of stretched, slack, bunched or parted.** Unless it has parted, it's
   slack within its free play, both ends included, and stretched or bunched beyond that.
-- **A coupling passes no force within its free play,** or once it has parted. A vehicle's next speed
-  doesn't depend on anything across such a coupling, even while its other one is taut or it's being
-  driven. Each step moves it at just that speed, unless it ends up touching a neighbor or the end of
-  the track. Then it stops short. Neighbors touch only when their coupling is bunched.
+- **A coupling passes no force within its free play,** or once it has parted. The speed that a
+  vehicle's forces give it doesn't depend on anything across such a coupling, even while its other
+  one is taut or it's being driven. Each step moves it at just that speed, unless it ends up touching
+  a neighbor or the end of the track. Neighbors touch only when their coupling is bunched.
 - **Wagons that hit each other lose no momentum by it,** unless the train is at the very end of the
   track.
 - Only a stretched coupling pulls, and only a bunched one pushes. Held still, it passes half a newton
@@ -63,18 +77,18 @@ and recorder.stet.
 
 **Where the proofs stop.** They're about calls that return. Sums and indexes that the compiler
 couldn't prove safe are checked at run time, as is the number of a wagon or a coupling. The proofs
-say nothing of what's drawn, of which call a control makes, or of how steep a slope is. That
-each millisecond takes one step, which the recorder is then shown, is only tested.
+say nothing of what's drawn, of which call a control makes, of what each load weighs, or of how steep
+a slope is. That each millisecond takes one step, which the recorder is then shown, is only tested.
 
 These are **only tested**.
 
 - **Each coupling is shown in its state.** The page is run beside a second railway, in three scenes,
   and both pictures, the chart and the tally have to agree with it. The four marks' shapes are
   measured in Chromium. Their colors are read from the style sheets, and not from the screen.
-- **Energy isn't gained** by a train that's left to roll, on hills, at the buffer stops, or as it
-  parts and latches. That's checked after each step for 8 to 10 seconds. Since time goes in steps, it
-  may waver by a third of a percent of the most energy of motion that the train has had, plus 10 nJ
-  for rounding.
+- **Energy isn't gained** by a train that's left to roll, on hills, at the buffer stops, as its
+  wagons hit each other, or as it parts and latches. That's checked after each step for 8 to 10
+  seconds. Since time goes in steps, it may waver by a third of a percent of the most energy of
+  motion that the train has had, plus 10 nJ for rounding.
 - **One nudge doesn't part a standing train** in the three seconds that follow, and a new train is
   whole. The nearest case known is sixty coal wagons over the highest hump, at under 5.3 N. That isn't
   promised for a train that's moving: one that runs down a hill can part with no nudge at all.
