@@ -10,40 +10,47 @@ are experimental, and this one has only been tried in Chromium.
 
 ## Open questions
 
-The spec doesn't settle these.
-
-- **Should only a snatch part a train?** Any pull of over 6 N does, so a heavy train that's left to
-  roll can part untouched, as in `?railway=0.0.150.500.850.500.400.50.0.0.0-cccccccccccccccccccccccccccccccc-14-5000-even`.
-  Stronger couplings would stop that, and would need a harder snatch.
-- **Should Snatch always part it?** It's a fixed blow, which now and then doesn't, as when it knocks
-  the engine into a buffer stop. It could part the coupling outright instead.
-- **Should a finger sweep over the wagons' tiles?** It scrolls the page, so each wagon takes a tap.
-  To sweep, the tiles would have to stop the page from scrolling.
-- **Should a link with too steep a track be refused?** Only one that's edited by hand can have one.
-  Its track is eased to fit, and the page doesn't say so.
+- **Should Release all reach the wagons that are cut off?** It doesn't, just as Load all doesn't, so
+  they come back with their handbrakes as they were.
 
 ## How to play
 
 - **Drag any wagon,** in the close-up or on the whole line. The further ahead of it you get, the
   harder you pull. Or choose a wagon and press Nudge or Snatch, or open the engine's throttle.
-  Hold Z or C to drag the chosen wagon, and X to hold it back.
+  Hold Z or C to drag the chosen wagon, and X to hold it back. Snatch is a fixed blow, which now and
+  then parts nothing.
+- **Brake** with the lever, or V, B and N. Engine and Train both brake the engine at once, with 1 N.
+  Train also works each wagon's air brake, of 0.1 N. The air takes 50 ms of the railway's time to
+  reach each wagon from the one ahead, and so does a release. The lever and the throttle don't
+  change each other.
+- **Set the chosen wagon's handbrake** with Handbrake, or H. It resists at once with 0.3 N, in place
+  of that wagon's air brake, and the air still goes past it. The engine has none. No brake's control
+  ends a pause.
 - **Bend the track** by the knobs under it, with a pointer or the arrow keys. Up and down move a post
   by 50 mm, and left and right by 10.
 - **Make up the train** from 1 to 60 wagons, with four loads and 0 to 16 mm of free play. Changing
   its length or its free play stands it back at its start, as Reset does. Wagons that you cut off
-  come back with their loads, until you open another railway or reload.
+  come back with their loads and handbrakes, until you open another railway or reload. A mouse can
+  sweep over the wagons' tiles, and a finger on them scrolls the page.
 - **Read the chart.** Each row is a coupling. Red is a pull, blue is a push, and a slanting streak is
-  a jolt on its way. Slow helps you to follow one, and Sound lets you hear it.
-- **A pull of over 6 N parts a coupling.** It latches again when its halves are pushed together.
+  a jolt on its way. Slow helps you to follow one, and Sound lets you hear it. A row is shaded behind
+  the ink while the wagon of that number is braked.
+- **Any pull of over 6 N parts a coupling,** even in a train that nobody has touched. That breaks the
+  air pipe, so the brakes come on from there back, whatever the lever says. It latches again when its
+  halves are pushed together.
 
-The six scenes along the top each show one thing that slack does, and replace the track and the
-train. The address keeps the track, the loads and the free play, so a reload stands the same train
-back at its start, and Copy link shares it. The browser's Back undoes a change or a scene in the
-same way. Nothing else is saved.
+The seven scenes along the top each show one thing that slack does, and replace the track and the
+train. The address keeps the track, the loads, the handbrakes and the free play, so a reload stands
+the same train back at its start, and Copy link shares it. The browser's Back undoes a change or a
+scene in the same way. Nothing else is saved. A link whose track is too steep is eased to fit.
+
+A train that's stood back at its start has its lever at Off and its air brakes released. Its
+handbrakes stay set, and hold from the first moment.
 
 The model takes a step each millisecond, in whole numbers. Past its free play a coupling is a lightly
 damped spring, and wagons that squeeze it flat hit each other and go on together. Gravity is about a
-twelfth of the Earth's, and the engine shuts off at a buffer stop.
+twelfth of the Earth's, and the engine shuts off at a buffer stop. A brake is more friction: a fixed
+force, whatever the load, that only ever resists its own vehicle's rolling.
 
 ## The rules
 
