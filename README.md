@@ -66,7 +66,8 @@ and recorder.stet.
   one is taut or it's being driven. Each step moves it at just that speed, unless it ends up touching
   a neighbor or the end of the track. Neighbors touch only when their coupling is bunched.
 - **Wagons that hit each other lose no momentum by it,** unless the train is at the very end of the
-  track.
+  track. Two that hit each other go on together, to within half a millimeter a second. How three or
+  more in a pile-up share their speeds is only tested.
 - Only a stretched coupling pulls, and only a bunched one pushes. Held still, it passes half a newton
   for each millimeter past its free play, and its damping only ever resists the motion.
 - **A coupling holds up to 6 N,** and parts in the step that would take it over that. A parted one

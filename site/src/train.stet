@@ -145,6 +145,9 @@ pub fn Train.step(edit self, track: Track, drives: [Drive]) {
       .sum(n => @vehicles[n].body.grams() * (old self).next_speed(n, track, drives))
   }
 
+  // Two that hit each other go on together.
+  claim every n in 1..@vehicles.size { goes_on_together(@vehicles, n) }
+
   // No coupling is left holding more than it can bear.
   claim every n in 1..@vehicles.size { @coupling(n).force() <= coupling.strength }
 
@@ -171,6 +174,16 @@ pub fn Train.step(edit self, track: Track, drives: [Drive]) {
 }
 
 spec fn momentum(vehicles: [Vehicle]) -> Int { vehicles.sum(it => it.body.grams() * it.speed) }
+
+// Whether this vehicle and the one ahead, if they touch, have stopped closing, to within half a
+// millimeter a second. A pile-up takes more than one step to even out, so this lets off a pair that
+// something else touches from the right, or that the left end of the track has stopped.
+spec fn goes_on_together(vehicles: [Vehicle], number: Int) -> Bool {
+  not is_touching(vehicles, number)
+    or is_touching(vehicles, number + 1)
+    or (number == 1 and is_touching(vehicles, 0))
+    or vehicles[number - 1].speed - vehicles[number].speed < 500
+}
 
 spec fn is_latched_rightly(now: Coupling, was_parted: Bool) -> Bool {
   whole = Coupling { ..now, is_parted: false }
@@ -334,7 +347,11 @@ fn Train.collide(edit self) {
     momentum(@vehicles) == momentum(old @vehicles)
   }
 
+  claim every n in 1..@vehicles.size { goes_on_together(@vehicles, n) }
+
   for n in 1..@vehicles.size {
+    invariant every done in 1..n { goes_on_together(@vehicles, done) }
+
     if @vehicles[n - 1].position + vehicle.length == @vehicles[n].position {
       (left, right) = vehicle.speeds_after_meeting(@vehicles[n - 1], @vehicles[n])
       @vehicles[n - 1].speed = left

@@ -97,6 +97,34 @@ test "the worst crash leaves the wagons in order, end to end" {
   expect train.vehicles.map(it => it.position / millimeter) == [36, 108, 180, 252]
 }
 
+// At 30 mm a step, a wagon crosses the 28 mm to its neighbor before any spring has felt it.
+const crash_speed = 30 * millimeter
+
+test "a wagon that hits another goes on with it, at the speed that their weights give" {
+  (struck, sign, share) = each((1, 1, 200.0 / 280.0), (2, -1, 80.0 / 280.0))
+  var train = Train([:coal, :empty, :oil], 10, 5000)
+  train.knock(struck, sign * crash_speed)
+  run(edit train, 1)
+  expect train.vehicles[2].position - train.vehicles[1].position == vehicle.length
+  for n in [1, 2] {
+    expect F64(train.vehicles[n].speed).is_near(F64(sign * crash_speed) * share, 300.0)
+  }
+
+  expect train.vehicles[0].speed == 0 and train.vehicles[3].speed == 0
+}
+
+test "a wagon that's hit from both sides shares its speed with each in turn" {
+  var train = train_of(2)
+  train.knock(0, crash_speed)
+  train.knock(2, -2 * crash_speed)
+  run(edit train, 1)
+
+  // They all weigh the same. The first two meet at 15 mm a step, and the last two at -22.5.
+  for n, speed in [15e6, -22.5e6, -22.5e6] {
+    expect F64(train.vehicles[n].speed).is_near(speed, 300.0)
+  }
+}
+
 test "a wagon that's going further in a step than the gap ahead of it isn't held back" {
   speed = each(-30 * millimeter, 30 * millimeter)
   var train = train_of(3)
