@@ -51,3 +51,19 @@ test "the breakaway's engine is torn off, reaches the buffers and comes back" {
   railway.run(15_000)
   expect railway.partings() == []
 }
+
+// These figures were taken before the train had brakes.
+test "a train that's never braked moves just as it always has, to the nanometer" {
+  (scene, positions, speeds, pull) = each(
+    (Scene.hills, 262_654_341_640, 0, 3_733_652),
+    (Scene.bounce, 183_565_313_559, 0, 3_740_881),
+    (Scene.starting, 285_277_435_773, 14_590_049, 3_249_227),
+    (Scene.echo, 203_354_951_109, 0, 3_401_541),
+    (Scene.runaway, 52_245_586_958, 15_723_151, 2_741_948),
+  )
+  var railway = open(scene)
+  railway.run(10_000)
+  expect railway.train.vehicles.sum(it => it.position) == positions
+  expect railway.train.vehicles.sum(it => it.speed.abs()) == speeds
+  expect railway.recorder.hardest_pull == pull
+}
