@@ -5,7 +5,7 @@
 import ./coupling { Play, millimeter }
 import ./track { Distance, Height, Post, Track }
 import ./train { Loads, Train }
-import ./vehicle { Cargo, Vehicle }
+import ./vehicle { Brake, Cargo, Vehicle }
 
 const gravity = 0.8
 const coupling_stiffness = 500.0
@@ -54,12 +54,13 @@ fn stored(train: Train, heights: [F64]) -> F64 {
 type Event = left_buffer | right_buffer | parting | latching
 
 // Runs a train, and expects that its energy never climbs back from the least that it has had.
-// Returns what happened on the way.
-fn coast(take train: Train, on: Track, milliseconds: Int) -> Set<Event> {
+// Returns what happened on the way. The brakes repeat `pattern` along the train.
+fn coast(take train: Train, on: Track, milliseconds: Int, pattern: [Brake] = [:off]) -> Set<Event> {
+  brakes = List.filled_by(train.vehicles.size, n => pattern[n % pattern.size])
   heights = survey(on)
   var events = Set<Event>(), least = F64.max_value(), most_motion = 0.0, partings = 0
   for _ in 0..milliseconds {
-    train.step(on, [])
+    train.step(on, [], brakes)
     motion = of_motion(train)
     energy = motion + stored(train, heights)
     least = min(least, energy)
@@ -97,6 +98,24 @@ test "a train gains no energy, wherever it's knocked on any track" (
   var train = Train(loads, play, middle)
   train.knock(Int(at) % train.vehicles.size, speed)
   _ = coast(train, bent, 8000)
+}
+
+test "a braked train gains no energy either" (
+  bends: List<(Post, Height)>,
+  loads: Loads,
+  play: Play,
+  middle: Distance,
+  at: u8,
+  speed: Knock,
+  pattern: [Brake; 5],
+) {
+  set_time_limit(120s)
+  var bent = Track.level()
+  for (post, height) in bends { bent.bend(post, height) }
+
+  var train = Train(loads, play, middle)
+  train.knock(Int(at) % train.vehicles.size, speed)
+  _ = coast(train, bent, 8000, pattern: pattern)
 }
 
 test "sixty wagons gain no energy as they run off the highest hump into a buffer stop" {

@@ -1,3 +1,4 @@
+import ./vehicle { Brake }
 import ./track { Height, Post }
 
 test "a level rail is as wide as the track is long" {
@@ -24,6 +25,6 @@ test "the rail rests on every post, and wagons are drawn in order" (bends: List<
 test "a parted coupling stays on the rail, just behind the vehicle that ran away" {
   var train = Train([:coal], 10, 5050)
   train.knock(0, -2000 * millimeter)
-  train.step(Track.level(), [])
+  train.step(Track.level(), [], train.vehicles.map(_ => Brake.off))
   expect Rail(Track.level()).at_coupling(train, 1).x.is_near(3100.0, 0.01)
 }

@@ -3,7 +3,7 @@ import ./coupling { Play, newton }
 import ./recorder { Recorder }
 import ./track { Distance, Height, Post, Track }
 import ./train { Loads, Train }
-import ./vehicle { Cargo, Drive }
+import ./vehicle { Brake, Cargo, Drive }
 
 const nudge_speed = 600_000
 const snatch_speed = 2_000_000
@@ -66,7 +66,7 @@ pub fn Railway.new(take layout: Layout) -> Railway {
 fn settle(edit train: Train, track: Track) {
   for braking in [400, 400, 400, 200, 50] {
     for _ in 0..1000 {
-      train.step(track, [])
+      train.step(track, [], List.filled(train.vehicles.size, Brake.off))
       for n in 0..train.vehicles.size { train.knock(n, -train.vehicles[n].speed / braking) }
     }
   }
@@ -94,7 +94,7 @@ pub fn Railway.run(edit self, milliseconds: Int, hand: Hand? = none) {
   for done in 0..milliseconds {
     invariant if done == 0 { @throttle == old @throttle }
 
-    @train.step(@layout.track, @drives(hand))
+    @train.step(@layout.track, @drives(hand), List.filled(@train.vehicles.size, Brake.off))
     @recorder.observe(@train.couplings())
     if @has_arrived() { @throttle = :off }
   }

@@ -4,7 +4,7 @@
 // joins wagon n to the vehicle ahead of it.
 import ./coupling { Coupling, Play, millimeter }
 import ./track { Distance, Track }
-import ./vehicle { Cargo, Drive, Vehicle }
+import ./vehicle { Brake, Cargo, Drive, Vehicle }
 
 pub const max_wagons = 60
 
@@ -108,15 +108,18 @@ pub spec fn is_alike_but_for(one: Train, other: Train, number: Int) -> Bool {
     and every n in 0..one.vehicles.size { n == number or one.vehicles[n] == other.vehicles[n] }
 }
 
-// Lets a millisecond pass.
-pub fn Train.step(edit self, track: Track, drives: [Drive]) {
+// Lets a millisecond pass, with a brake for each vehicle.
+pub fn Train.step(edit self, track: Track, drives: [Drive], brakes: [Brake]) {
+  require brakes.size == @vehicles.size
+
   // No vehicle is lost, and none changes places with another.
   claim @vehicles.size == old @vehicles.size and @play == old @play
   claim every n in 0..@vehicles.size { @vehicles[n].body == (old @vehicles)[n].body }
 
   // Nothing stirs a standing vehicle through a loose coupling.
   claim every n in 0..@vehicles.size {
-    if is_left_alone(old self, n, drives) and (old @vehicles)[n].speed_after(0, track) == 0 {
+    if is_left_alone(old self, n, drives)
+        and (old @vehicles)[n].speed_after(0, track, brake: brakes[n]) == 0 {
       @vehicles[n].position == (old @vehicles)[n].position
     }
   }
@@ -124,13 +127,13 @@ pub fn Train.step(edit self, track: Track, drives: [Drive]) {
   // Each vehicle goes as far as its forces take it, unless it ends up touching something. Even then
   // it goes no further than that, and never the other way.
   claim every n in 0..@vehicles.size {
-    has_rolled(old @vehicles, @vehicles, n, (old self).next_speed(n, track, drives))
+    has_rolled(old @vehicles, @vehicles, n, (old self).next_speed(n, track, drives, brakes[n]))
   }
 
   // One that touches nothing has just the speed that its forces give it.
   claim every n in 0..@vehicles.size {
     if is_clear(@vehicles, n) {
-      @vehicles[n].speed == (old self).next_speed(n, track, drives)
+      @vehicles[n].speed == (old self).next_speed(n, track, drives, brakes[n])
     }
   }
 
@@ -142,7 +145,7 @@ pub fn Train.step(edit self, track: Track, drives: [Drive]) {
   // Wagons that hit each other lose no momentum by it. Only the ends of the track can take any.
   claim if not is_touching(@vehicles, 0) and not is_touching(@vehicles, @vehicles.size) {
     momentum(@vehicles) == range_list(0, @vehicles.size)
-      .sum(n => @vehicles[n].body.grams() * (old self).next_speed(n, track, drives))
+      .sum(n => @vehicles[n].body.grams() * (old self).next_speed(n, track, drives, brakes[n]))
   }
 
   // Two that hit each other go on together.
@@ -155,7 +158,7 @@ pub fn Train.step(edit self, track: Track, drives: [Drive]) {
   // just if its halves have met.
   claim every n in 1..@vehicles.size { is_latched_rightly(@coupling(n), (old @parted)[n - 1]) }
 
-  speeds = List.filled_by(@vehicles.size, n => @next_speed(n, track, drives))
+  speeds = List.filled_by(@vehicles.size, n => @next_speed(n, track, drives, brakes[n]))
   @advance(speeds)
   for n, speed in speeds { @vehicles[n].speed = speed }
   @collide()
@@ -190,16 +193,18 @@ spec fn is_latched_rightly(now: Coupling, was_parted: Bool) -> Bool {
   now.is_parted == if was_parted { now.extension > 0 } else { whole.force() > 6_000_000 }
 }
 
-fn Train.next_speed(self, number: Int, track: Track, drives: [Drive]) -> Int {
+fn Train.next_speed(self, number: Int, track: Track, drives: [Drive], brake: Brake) -> Int {
   require 0 <= number <= @wagon_count()
 
   // A vehicle that's left alone feels nothing of the rest of the train.
-  claim if is_left_alone(self, number, drives) { result == @vehicles[number].speed_after(0, track) }
+  claim if is_left_alone(self, number, drives) {
+    result == @vehicles[number].speed_after(0, track, brake: brake)
+  }
 
-  // Any other feels just its drives and the couplings that aren't loose.
+  // Any other feels just its drives, its own brake and the couplings that aren't loose.
   spec felt = pull(self, number + 1) - pull(self, number) + driving(self, number, drives)
   claim Int.min_value() <= felt <= Int.max_value()
-    and result == @vehicles[number].speed_after(felt, track)
+    and result == @vehicles[number].speed_after(felt, track, brake: brake)
 
   var force = @tension(number + 1) - @tension(number)
   for done, drive in drives {
@@ -209,24 +214,26 @@ fn Train.next_speed(self, number: Int, track: Track, drives: [Drive]) -> Int {
     if drive.vehicle == number { force += drive.force(@vehicles[number].speed) }
   }
 
-  @vehicles[number].speed_after(force, track)
+  @vehicles[number].speed_after(force, track, brake: brake)
 }
 
 // Across a loose coupling, a vehicle can't tell where its neighbor is, what it weighs, how fast
-// it's going, or whether it's there at all. That holds whatever its other coupling and its drives
-// are doing.
+// it's going, or whether it's there at all. That holds whatever its other coupling, its drives and
+// its brake are doing.
 pub proof fn nothing_crosses_a_loose_coupling(
   one: Train,
   other: Train,
   number: Int,
   track: Track,
   drives: [Drive],
+  brake: Brake,
 ) {
   require 0 <= number < one.vehicles.size and number < other.vehicles.size
   require one.vehicles[number] == other.vehicles[number]
   require is_loose_or_alike(one, other, number) and is_loose_or_alike(one, other, number + 1)
 
-  claim one.next_speed(number, track, drives) == other.next_speed(number, track, drives)
+  claim one.next_speed(number, track, drives, brake)
+    == other.next_speed(number, track, drives, brake)
 }
 
 spec fn is_loose_or_alike(one: Train, other: Train, number: Int) -> Bool {

@@ -6,7 +6,9 @@ fn train_of(count: Int, cargo: Cargo = :oil, play: Play = 10) -> Train {
 }
 
 fn run(edit train: Train, milliseconds: Int, on: Track = Track.level(), drives: [Drive] = []) {
-  for _ in 0..milliseconds { train.step(on, drives) }
+  for _ in 0..milliseconds {
+    train.step(on, drives, List.filled(train.vehicles.size, Brake.off))
+  }
 }
 
 fn states(train: Train) -> List<State> { train.couplings().map(it => it.state()) }
@@ -39,8 +41,8 @@ test "a wagon that's jolted from one side doesn't feel the slack coupling on its
   rattling.knock(far, 30_000)
   while [quiet, rattling].all(it => it.coupling(slack).state() == :slack) {
     if quiet.tension(3 - slack) != 0 { has_bitten = true }
-    quiet.step(Track.level(), [])
-    rattling.step(Track.level(), [])
+    run(edit quiet, 1)
+    run(edit rattling, 1)
     expect quiet.vehicles[1] == rattling.vehicles[1]
   }
 
@@ -170,5 +172,17 @@ test "on the level, only friction takes momentum away, however hard the wagons a
     before = train.vehicles.sum(it => it.body.grams() * it.speed)
     run(edit train, 1)
     expect (train.vehicles.sum(it => it.body.grams() * it.speed) - before).abs() <= allowance
+  }
+}
+
+test "a brake slows its own vehicle, and no other while the couplings are slack" {
+  (braked, brake, loss) = each((0, Brake.engine, 6250), (1, Brake.air, 625), (2, Brake.hand, 1875))
+  var train = train_of(2), brakes = List.filled(3, Brake.off)
+  brakes[braked] = brake
+  for n in 0..=2 { train.knock(n, 200_000) }
+  for _ in 0..10 { train.step(Track.level(), [], brakes) }
+
+  for n, rolling in train.vehicles {
+    expect rolling.speed == 200_000 - 160 - if n == braked { 10 * loss } else { 0 }
   }
 }

@@ -39,6 +39,14 @@ pub fn Body.kind(self) -> Text {
   }
 }
 
+// Which of a vehicle's brakes is on, and how hard that resists its rolling.
+pub table Brake | force: Size {
+  off           | 0
+  air           | newton / 10
+  hand          | 3 * newton / 10
+  engine        | newton
+}
+
 pub type Position = Int where first_position <= it <= last_position
 
 // Nothing can cross more than the whole track in one step.
@@ -61,17 +69,25 @@ pub fn Drive.force(self, speed: Int) -> Int {
   ((@speed - speed) * grip).clamp(-@strength, @strength)
 }
 
-// Its speed after a millisecond of `force`, with the slope, the buffer stops and friction.
-pub fn Vehicle.speed_after(self, force: Int, on: Track) -> Int {
+// Its speed after a millisecond of `force`, with the slope, the buffer stops, friction and a brake.
+pub fn Vehicle.speed_after(self, force: Int, on: Track, brake: Brake = :off) -> Int {
   spec grade = on.grade(@position / millimeter)
   spec is_clear = @buffer_squeeze() == 0
+  spec friction = 16 + brake.force / @body.grams()
 
   // On the level, a force acts by Newton's law, give or take friction.
-  claim if is_clear and grade == 0 { -16 <= result - @speed - force / @body.grams() <= 16 }
+  claim if is_clear and grade == 0 {
+    -friction <= result - @speed - force / @body.grams() <= friction
+  }
 
   // On a hill it acts just the same, and gravity adds 0.8 m/s² for each unit of slope.
   claim if is_clear {
-    -16 <= result - @speed - force / @body.grams() + grade / 1250 <= 16
+    -friction <= result - @speed - force / @body.grams() + grade / 1250 <= friction
+  }
+
+  // A standing vehicle stays exactly still until the other forces overcome its brake and friction.
+  claim if is_clear and @speed == 0 {
+    (result == 0) == (-friction <= force / @body.grams() - grade / 1250 <= friction)
   }
 
   // Left to itself, it never picks up speed except downhill, or away from a buffer stop.
@@ -80,7 +96,28 @@ pub fn Vehicle.speed_after(self, force: Int, on: Track) -> Int {
 
   downhill = -gravity * on.grade(@position / millimeter) / 1_000_000
   speed = @speed + (force + @buffer_force()) / @body.grams() + downhill
-  speed - speed.clamp(-rolling_resistance, rolling_resistance)
+  resistance = rolling_resistance + brake.force / @body.grams()
+  speed - speed.clamp(-resistance, resistance)
+}
+
+// This compares a braked vehicle with the same one rolling free, under the same forces.
+pub proof fn a_brake_only_resists(rolling: Vehicle, force: Int, on: Track, brake: Brake) {
+  spec free = rolling.speed_after(force, on)
+  spec braked = rolling.speed_after(force, on, brake: brake)
+
+  // It never sets a vehicle moving, speeds it up or turns it round.
+  claim 0 <= braked <= free or free <= braked <= 0
+
+  // Unless it stops the vehicle, it resists with all of its force, whatever the load. The figures
+  // are written out, so that a slip in the table can't change them too.
+  spec rated = match brake {
+    :off => 0
+    :air => 100_000
+    :hand => 300_000
+    :engine => 1_000_000
+  }
+
+  claim free.abs() - braked.abs() == min(free.abs(), rated / rolling.body.grams())
 }
 
 // The speeds of two vehicles that are touching. If they were closing, they now go on together.

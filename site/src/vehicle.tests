@@ -28,3 +28,27 @@ test "a drive eases off as it nears its speed, and is never stronger than its st
   forces = [0, 99_000, 100_000, 900_000].map(speed => drive.force(speed))
   expect forces == [500_000, 30_000, 0, -500_000]
 }
+
+test "a brake's force is the same for any load, so it slows a light wagon more" {
+  (cargo, brake, loss) = each(
+    (Cargo.coal, Brake.air, 500),
+    (Cargo.empty, Brake.air, 1250),
+    (Cargo.coal, Brake.hand, 1500),
+  )
+  sign = each(-1, 1)
+  rolling = wagon_at(5000, cargo: cargo, speed: sign * 100_000)
+  expect rolling.speed_after(0, Track.level(), brake: brake) == sign * (100_000 - 16 - loss)
+}
+
+test "a brake stops a wagon, and never turns it round" {
+  rolling = wagon_at(5000, speed: each(-1516, -1, 0, 1, 1516))
+  expect rolling.speed_after(0, Track.level(), brake: :hand) == 0
+}
+
+test "a standing wagon holds until its brake and friction are overcome" (cargo: Cargo) {
+  (brake, force) = each((Brake.air, 100_000), (Brake.hand, 300_000))
+  (standing, sign) = (wagon_at(5000, cargo: cargo), each(-1, 1))
+  most = force + 16 * cargo.grams
+  expect standing.speed_after(sign * most, Track.level(), brake: brake) == 0
+  expect standing.speed_after(sign * (most + cargo.grams), Track.level(), brake: brake) == sign
+}
