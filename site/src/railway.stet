@@ -1,5 +1,6 @@
-// The whole toy: a track, the train on it, the engine's throttle and the chart recorder.
+// The whole toy: a track, the train on it, the engine's controls and the chart recorder.
 import ./coupling { Play, newton }
+import ./pipe { Pipe }
 import ./recorder { Recorder }
 import ./track { Distance, Height, Post, Track }
 import ./train { Loads, Train }
@@ -27,6 +28,13 @@ pub table Throttle | label: Str | direction: Direction? {
   back             | "Back"     | :right
 }
 
+// The brake lever.
+pub table Lever | label: Str {
+  off           | "Off"
+  engine        | "Engine"
+  train         | "Train"
+}
+
 // All that's needed to set the toy up. `Train.new` explains the last two fields.
 pub data Layout {
   track: Track,
@@ -50,16 +58,20 @@ pub type Railway {
   pub readonly train: Train,
   pub readonly recorder: Recorder,
   pub throttle: Throttle = :off,
+  pub lever: Lever = :off,
+  pipe: Pipe,
 }
   // The train on the track is always the one that the yard shows and a link shares, in that order.
   claim @train.carries(@layout.loads) and @train.play == @layout.play
+  claim @pipe.wagon_count() == @layout.loads.size
 
 pub fn Railway.new(take layout: Layout) -> Railway {
   claim result.layout == old layout and result.throttle == :off
+  claim result.lever == :off and result.pipe.is_released()
 
   var train = Train(layout.loads, layout.play, layout.middle, is_closed_up: layout.is_closed_up)
   settle(edit train, layout.track)
-  Railway { recorder: Recorder(layout.loads.size), layout, train }
+  Railway { recorder: Recorder(layout.loads.size), pipe: Pipe(layout.loads.size), layout, train }
 }
 
 // Eases a new train down onto the hills. If it were simply let go, it would rattle for a long time.
@@ -73,7 +85,7 @@ fn settle(edit train: Train, track: Track) {
 }
 
 pub fn Railway.run(edit self, milliseconds: Int, hand: Hand? = none) {
-  claim @layout == old @layout
+  claim @layout == old @layout and @lever == old @lever
   claim @recorder.time == old @recorder.time + max(milliseconds, 0)
 
   // Time moves the train only by its steps, and drives only the engine and the vehicle that's held.
@@ -91,10 +103,17 @@ pub fn Railway.run(edit self, milliseconds: Int, hand: Hand? = none) {
     @throttle == if is_blocked(@train, old @throttle) { :off } else { old @throttle }
   }
 
+  // The air goes on by a millisecond too, from where the lever and the couplings were.
+  claim if milliseconds == 1 {
+    pipe.follows(@pipe, old @pipe, @lever == :train, old @train.parted)
+  }
+
   for done in 0..milliseconds {
     invariant if done == 0 { @throttle == old @throttle }
 
-    @train.step(@layout.track, @drives(hand), List.filled(@train.vehicles.size, Brake.off))
+    brakes = @brakes()
+    @pipe.step(@lever == :train, @train.parted)
+    @train.step(@layout.track, @drives(hand), brakes)
     @recorder.observe(@train.couplings())
     if @has_arrived() { @throttle = :off }
   }
@@ -117,6 +136,17 @@ fn Railway.drives(self, hand: Hand?) -> List<Drive> {
   if hand is some(held) { drives.push(held.drive()) }
 
   drives
+}
+
+// The brake that's on for each vehicle, from the engine back.
+pub fn Railway.brakes(self) -> List<Brake> {
+  List.filled_by(@train.vehicles.size, number => {
+    if number == 0 {
+      if @lever == :off { Brake.off } else { :engine }
+    } else {
+      if @pipe.is_on(number) { Brake.air } else { :off }
+    }
+  })
 }
 
 // Whether the train has met the buffer stop that the engine is driving it toward. Wagons that

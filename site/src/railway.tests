@@ -137,7 +137,9 @@ test "a snatch in the middle of a coal train keeps its momentum, though the wago
 
 test "the engine can back up to a wagon that has run away to the buffer stop" {
   track = Track.through([300, 300, 300, 300, 300, 300, 300, 300, 300, 200, 0])
-  var railway = Railway(Layout { track, loads: [:coal, :coal, :coal], play: 10, middle: 7500 })
+
+  // From here, its air brake stops it just as it meets the buffer stop.
+  var railway = Railway(Layout { track, loads: [:coal, :coal, :coal], play: 10, middle: 5700 })
   railway.snatch(3)
   railway.run(30_000)
   expect railway.partings() == [3] and railway.train.vehicles[3].buffer_squeeze() < 0
@@ -145,6 +147,6 @@ test "the engine can back up to a wagon that has run away to the buffer stop" {
   railway.throttle = :back
   railway.run(1000)
   expect railway.throttle == :back
-  railway.run(15_000)
+  railway.run(22_000)
   expect railway.partings() == [] and railway.throttle == :off
 }

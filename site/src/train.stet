@@ -18,7 +18,7 @@ pub type Train {
   pub readonly vehicles: List<Vehicle>,
   pub readonly play: Play,
   // Whether each coupling has parted, beginning with coupling 1.
-  parted: List<Bool>,
+  pub readonly parted: List<Bool>,
 }
   claim 2 <= @vehicles.size <= max_wagons + 1 and @parted.size == @vehicles.size - 1
   // Each vehicle is wholly to the right of the one before it.

@@ -1,0 +1,126 @@
+// Whole railways under their brakes.
+import ./coupling { millimeter, newton }
+import ./link
+import ./railway { Railway }
+import ./scenes
+
+fn railway_at(code: Str) -> Railway { Railway(link.parse(code) else panic("{code} isn't a link")) }
+
+fn level_train(wagons: Int = 30, middle: Int = 7500) -> Railway {
+  railway_at("0.0.0.0.0.0.0.0.0.0.0-{"c".repeat(wagons)}-14-{middle}-even")
+}
+
+fn span(first: Int, last: Int) -> List<Int> { List.filled_by(last - first + 1, n => first + n) }
+
+// The numbers of the vehicles whose brakes are on.
+fn braked(railway: Railway) -> List<Int> {
+  brakes = railway.brakes()
+  span(0, brakes.size - 1).filter(n => brakes[n] != :off)
+}
+
+fn is_still(railway: Railway) -> Bool { railway.train.vehicles.all(it => it.speed == 0) }
+
+test "an application and its release both travel down a standing train, and move nothing" {
+  var railway = level_train(wagons: 60)
+  start = copy railway.train
+  railway.lever = :train
+  expect braked(railway) == [0]
+  railway.run(1000)
+  expect braked(railway) == span(0, 20)
+  railway.lever = :off
+  railway.run(1025)
+  expect braked(railway) == span(21, 40)
+  railway.run(2075)
+  expect braked(railway) == [] and railway.train == start
+  expect railway.train.couplings().all(it => it.state() == :slack)
+}
+
+fn running_train() -> Railway {
+  var railway = level_train()
+  railway.throttle = :ahead
+  railway.run(6000)
+  railway.throttle = :off
+  railway
+}
+
+test "the engine's brake alone runs the slack in from the front, and is slow to stop the train" {
+  var railway = running_train(), bunched = List<Int>()
+  railway.lever = :engine
+  for _ in 0..5000 {
+    railway.run(1)
+    expect braked(railway) == [0]
+
+    // A running train still rattles, so only a hard push counts.
+    for index, joint in railway.train.couplings() {
+      if joint.force() < -3 * newton / 2 and not bunched.has(index + 1) { bunched.push(index + 1) }
+    }
+  }
+
+  expect bunched[..20] == span(1, 20)
+  expect not is_still(railway) and not railway.recorder.has_seen_parting
+}
+
+test "the train's brakes stop it within two and a half seconds, and leave it bunched" {
+  var railway = running_train()
+  railway.lever = :train
+  railway.run(2500)
+  expect is_still(railway) and not railway.recorder.has_seen_parting
+  expect railway.train.couplings().count(it => it.state() == :bunched) >= 20
+}
+
+test "an engine that pulls against the brakes draws out half the train, and stalls" {
+  var railway = level_train()
+  tail = copy railway.train.vehicles[20..]
+  railway.lever = :train
+  railway.run(2000)
+  railway.throttle = :ahead
+  for _ in 0..10_000 {
+    railway.run(1)
+    expect railway.train.vehicles[20..] == tail
+  }
+
+  expect 14 <= railway.train.couplings().count(it => it.state() == :stretched) <= 16
+  expect is_still(railway) and railway.throttle == :ahead and railway.lever == :train
+}
+
+test "a breakaway brakes the wagons but not the engine, and coupling on releases them" {
+  var railway = scenes.open(:snatch)
+  while railway.partings() == [] { railway.run(1) }
+  parted_at = railway.recorder.time
+  while railway.partings() == [1] and railway.recorder.time < 6000 {
+    expect braked(railway) == span(1, min((railway.recorder.time - parted_at) / 50, 30))
+    railway.run(1)
+  }
+
+  expect railway.partings() == [] and 4500 < railway.recorder.time < 5500
+  railway.run(1499)
+  expect braked(railway) == [30]
+  railway.run(1)
+  expect braked(railway) == []
+}
+
+test "a wagon that's snatched off brakes itself to a stand, whatever the lever says" {
+  var railway = level_train(middle: 2500)
+  start = railway.train.vehicles[30].position
+  railway.snatch(30)
+  while railway.partings() == [] { railway.run(1) }
+  railway.run(49)
+  expect braked(railway) == []
+  railway.run(1)
+  expect braked(railway) == [30]
+  for _ in 0..6000 {
+    railway.run(1)
+    expect railway.train.vehicles[30].speed >= 0
+  }
+
+  stopped = copy railway.train.vehicles[30]
+  expect stopped.speed == 0 and stopped.buffer_squeeze() == 0
+  expect 3550 < (stopped.position - start) / millimeter < 3650
+
+  railway.lever = :train
+  railway.run(2000)
+  expect braked(railway) == span(0, 30)
+  railway.lever = :off
+  railway.run(2000)
+  expect braked(railway) == [30] and railway.train.vehicles[30] == stopped
+}
