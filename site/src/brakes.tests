@@ -57,6 +57,7 @@ test "the engine's brake alone runs the slack in from the front, and is slow to 
   }
 
   expect bunched[..20] == span(1, 20)
+  expect 2_500_000 < railway.recorder.hardest_push < 3_500_000
   expect not is_still(railway) and not railway.recorder.has_seen_parting
 }
 

@@ -12,6 +12,7 @@ header, footer {
 
 footer { padding-block: 0 8px; color: var(--muted-foreground); font-size: 0.78rem }
 footer b { color: var(--ink) }
+.records { display: flex; flex-wrap: wrap; gap: 2px 16px }
 
 .tally { display: flex; flex-wrap: wrap; gap: 0 12px; margin: 0; padding: 0; font-size: 0.8rem }
 .tally li { display: block; white-space: nowrap }

@@ -60,13 +60,18 @@ view Scale() {
 
   <footer>
     <span>"A slanting streak is a jolt on its way. Darker ink is a greater force."</span>
-    <span id="hardest">
-      "Hardest pull: "
-      <b>
-        if session.railway.recorder.has_seen_parting { "too hard" } else { "{newtons(@hardest)}" }
-      </b>
-      " (parts above {newtons(coupling.strength)})"
-    </span>
+    <div class="records">
+      <span id="hardest">
+        "Hardest pull: "
+        <b>
+          if session.railway.recorder.has_seen_parting { "too hard" } else { "{newtons(@hardest)}" }
+        </b>
+        " (parts above {newtons(coupling.strength)})"
+      </span>
+      <span id="hardest-push">
+        "Hardest push: "<b>"{newtons(session.railway.recorder.hardest_push)}"</b>
+      </span>
+    </div>
   </footer>
 }
 

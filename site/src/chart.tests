@@ -27,6 +27,18 @@ test "the first jolt is drawn in the first row, in the darkest ink, and is the h
   expect tab.attribute(css(".paper"), "viewBox") == "-8000 0.5 8000 36"
 }
 
+// This is the same jolt, the other way.
+test "a nudge into the train is the hardest push, until Reset" {
+  tab = open_page(address: "/?railway=0.0.0.0.0.0.0.0.0.0.0-o-12-5000-even")
+  tab.type("Chosen wagon", "0")
+  tab.click("Nudge right")
+  wait(800ms)
+  expect tab.texts(css("#hardest-push")) == ["Hardest push: 3.7 N"]
+  expect tab.texts(css("#hardest b")) != ["3.7 N"]
+  tab.click("Reset")
+  expect tab.texts(css("#hardest-push")) == ["Hardest push: 0.0 N"]
+}
+
 test "the paper scrolls left by a second each second" {
   tab = open_page()
   wait(1s)

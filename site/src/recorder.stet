@@ -42,6 +42,7 @@ pub type Recorder {
   // The bangs of the last `bang_time`, oldest first.
   pub readonly bangs: List<Bang> = [],
   pub readonly hardest_pull: Int = 0,
+  pub readonly hardest_push: Int = 0,
   pub readonly has_seen_parting: Bool = false,
   pens: List<Pen>,
 }
@@ -61,8 +62,9 @@ pub fn Recorder.loudest_after(self, time: Int) -> Bang? {
 pub fn Recorder.observe(edit self, couplings: [Coupling]) {
   require couplings.size == @pens.size
 
-  // No pull or parting is missed, however brief, and none is made up.
-  claim is_hardest(@hardest_pull, old @hardest_pull, couplings)
+  // No pull, push or parting is missed, however brief, and none is made up.
+  claim is_hardest(@hardest_pull, old @hardest_pull, couplings, 1)
+  claim is_hardest(@hardest_push, old @hardest_push, couplings, -1)
   claim @has_seen_parting == (old @has_seen_parting or couplings.any(it => it.is_parted))
 
   @time += 1
@@ -71,10 +73,11 @@ pub fn Recorder.observe(edit self, couplings: [Coupling]) {
   if @time % sheet_time == 0 { @turn_sheet() }
 }
 
-spec fn is_hardest(pull: Int, earlier: Int, couplings: [Coupling]) -> Bool {
-  pull >= earlier
-    and couplings.all(it => pull >= it.force())
-    and (pull == earlier or couplings.any(it => pull == it.force()))
+// `sign` is 1 for pulls, and -1 for pushes.
+spec fn is_hardest(force: Int, earlier: Int, couplings: [Coupling], sign: Int) -> Bool {
+  force >= earlier
+    and couplings.all(it => force >= sign * it.force())
+    and (force == earlier or couplings.any(it => force == sign * it.force()))
 }
 
 fn Recorder.follow(edit self, index: Int, coupling: Coupling) {
@@ -84,6 +87,7 @@ fn Recorder.follow(edit self, index: Int, coupling: Coupling) {
   }
 
   @hardest_pull = max(@hardest_pull, force)
+  @hardest_push = max(@hardest_push, -force)
   if state == :parted { @has_seen_parting = true }
   edit pen = @pens[index]
   pen.state = state

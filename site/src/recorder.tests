@@ -22,7 +22,7 @@ test "each pen draws its own coupling, and a slack one draws nothing" {
     Stroke { coupling: 3, ink: Ink { state: :bunched, shade: 4 }, from: 0, to: 60 },
     Stroke { coupling: 4, ink: Ink { state: :parted }, from: 0, to: 60 },
   ]
-  expect recorder.hardest_pull == newton
+  expect recorder.hardest_pull == newton and recorder.hardest_push == 3_500_000
 }
 
 test "a jolt of a single millisecond is drawn, and isn't joined to the next" {
