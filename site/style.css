@@ -10,6 +10,7 @@
   --ink: #2d2a26;
   --sky: #e3f0ee;
   --grass: #a9c487;
+  --brake: #ffe14d;
 }
 
 /* Each state and each load has one color, wherever it's drawn. */

@@ -1,5 +1,6 @@
 // Whole railways under their brakes.
 import ./coupling { millimeter, newton }
+import ./helpers { span }
 import ./link
 import ./railway { Railway }
 import ./scenes
@@ -9,8 +10,6 @@ fn railway_at(code: Str) -> Railway { Railway(link.parse(code) else panic("{code
 fn level_train(wagons: Int = 30, middle: Int = 7500) -> Railway {
   railway_at("0.0.0.0.0.0.0.0.0.0.0-{"c".repeat(wagons)}-14-{middle}-even")
 }
-
-fn span(first: Int, last: Int) -> List<Int> { List.filled_by(last - first + 1, n => first + n) }
 
 // The numbers of the vehicles whose brakes are on.
 fn braked(railway: Railway) -> List<Int> {

@@ -14,3 +14,8 @@ svg {
 .tag text { fill: white; font-size: 9px; font-weight: 600; text-anchor: middle }
 [data-state="slack"] .tag rect { fill: rgb(255 252 244 / 0.6) }
 [data-state="slack"] .tag text { fill: var(--ink); font-weight: 400 }
+
+.brake rect { fill: var(--brake); stroke: var(--ink) }
+.brake text { fill: var(--ink); font-size: 8.5px; font-weight: 700; text-anchor: middle }
+[data-brake="hand"] rect { fill: var(--ink) }
+[data-brake="hand"] text { fill: var(--brake) }

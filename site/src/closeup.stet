@@ -3,6 +3,7 @@ import ./band { Band }
 import ./camera { placement }
 import ./coupling { Coupling, State }
 import ./grip { Touch }
+import ./mark { Wedge }
 import ./rail { Pose, millimeters }
 import ./recorder { Bang }
 import ./scenery { Scenery }
@@ -10,6 +11,7 @@ import ./screen
 import ./session
 import ./stock { Bodywork, Wheels }
 import ./train
+import ./vehicle { Brake }
 
 // These are in millimeters.
 const coupling_height = 14.5
@@ -69,6 +71,7 @@ pub view CloseUp() {
         >
           <Bodywork body={body} number={number}/>
           <Wheels along={millimeters(@vehicles[number].position)}/>
+          if session.brakes[number] != :off { <BrakeSign brake={session.brakes[number]}/> }
           if number == session.chosen { <path class="chosen" d="M -6 -70 h 12 l -6 9 Z"/> }
         </g>
       }
@@ -135,6 +138,21 @@ view Tag(state: State) {
   <g class="tag">
     <rect x="-28" y="18" width="56" height="15" rx="7.5"/>
     <text y="28.7">{state.name}</text>
+  </g>
+}
+
+table brake_word(brake: Brake) -> Str {
+  :air  => "air brake"
+  :hand => "handbrake"
+  else  => "brake"
+}
+
+// The wheels are chocked, and a sign under them says which brake is on.
+view BrakeSign(brake: Brake) {
+  <g class="brake" data-brake={brake.name}>
+    for x in [-31, -11, 11, 31] { <g transform="translate({x} -3.5)"><Wedge/></g> }
+    <rect x="-26" y="3" width="52" height="12"/>
+    <text y="12">{brake_word(brake)}</text>
   </g>
 }
 

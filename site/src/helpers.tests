@@ -34,3 +34,29 @@ pub fn outline_in_key(tab: BrowserTab, word: Str) -> Text {
   tab.attribute(css(".tally li:nth-child({row + 1}) .mark"), "d")
     else panic("{word} has no outline")
 }
+
+// Thirty coal wagons on the level, with room to run ahead.
+pub fn open_level_train(wagons: Int = 30) -> BrowserTab {
+  open_page(address: "/?railway=0.0.0.0.0.0.0.0.0.0.0-{"c".repeat(wagons)}-14-7500-even")
+}
+
+pub fn set_lever(tab: BrowserTab, setting: Str) {
+  tab.click(css("[aria-labelledby=brake] button", text: setting))
+}
+
+// Where the throttle is, and then the brake lever.
+pub fn settings(tab: BrowserTab) -> List<Text> { tab.texts(css(".segmented [aria-pressed=true]")) }
+
+// The vehicles that the whole line marks as braked.
+pub fn wedged(tab: BrowserTab) -> List<Int> {
+  List
+    .filled_by(tab.count(css("#overview .vehicle")), number => number)
+    .filter(number => tab.count(css("#overview [data-vehicle='{number}'] .wedge")) == 1)
+}
+
+pub fn span(first: Int, last: Int) -> List<Int> { List.filled_by(last - first + 1, n => first + n) }
+
+// How many milliseconds the page's railway has run, until its first sheet scrolls away.
+pub fn time_on(tab: BrowserTab) -> Int {
+  (-numbers(tab, ".paper g:first-child", "transform")[0]).to_int_clamped()
+}

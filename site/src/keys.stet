@@ -12,6 +12,9 @@ pub type Shortcut =
   | drag_left
   | hold
   | drag_right
+  | brake_off
+  | brake_engine
+  | brake_train
   | previous
   | next
   | pause
@@ -24,6 +27,9 @@ pub const commands: List<Command<Shortcut>> = [
   Command { id: :drag_left, label: "Drag to the left, while held", keys: "z" },
   Command { id: :hold, label: "Hold the wagon back, while held", keys: "x" },
   Command { id: :drag_right, label: "Drag to the right, while held", keys: "c" },
+  Command { id: :brake_off, label: "Brake lever to Off", keys: "v" },
+  Command { id: :brake_engine, label: "Brake lever to Engine", keys: "b" },
+  Command { id: :brake_train, label: "Brake lever to Train", keys: "n" },
   Command { id: :previous, label: "Choose the wagon ahead", keys: "q" },
   Command { id: :next, label: "Choose the wagon behind", keys: "e" },
   Command { id: :pause, label: "Pause or play", keys: "p" },
@@ -44,6 +50,9 @@ pub fn press(event: KeyEvent) {
     :drag_left => session.grab_by_key(event.code, -drag_effort)
     :hold => session.grab_by_key(event.code, 0)
     :drag_right => session.grab_by_key(event.code, drag_effort)
+    :brake_off => session.set_lever(:off)
+    :brake_engine => session.set_lever(:engine)
+    :brake_train => session.set_lever(:train)
     :previous => session.choose(max(session.chosen - 1, 0))
     :next => session.choose(min(session.chosen + 1, session.railway.train.wagon_count()))
     :pause => session.toggle_pause()

@@ -2,3 +2,4 @@
 .mark[data-state="slack"] { fill: var(--paper) }
 .mark[data-state="parted"] { stroke-width: 2.8 }
 svg { display: inline; vertical-align: -3px }
+.wedge { fill: var(--ink) }

@@ -16,3 +16,8 @@ pub view Mark(state: State) {
 pub view MarkIcon(state: State) {
   <svg viewBox="-6 -6 12 12" width="15" aria-hidden="true"><Mark state={state}/></svg>
 }
+
+// A vehicle whose brake is on has a wedge under it, which no coupling's mark is like.
+pub view Wedge() {
+  <path class="wedge" d="M 0 -3.5 L 4 3.5 H -4 Z"/>
+}

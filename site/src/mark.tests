@@ -21,6 +21,20 @@ test "the key has a different outline for each state, and the guide has the same
   }
 }
 
+test "a braked vehicle's mark is unlike any coupling's" with test_tabs {
+  tab = open_page()
+  tab.press("b")
+  wedge = tab.attribute(css("#overview .wedge"), "d") else panic("the engine isn't marked")
+  expect State.all.all(state => outline_in_key(tab, state.name) != wedge)
+
+  // It's under its vehicle, and they're above.
+  tab.click("Heavy tail")
+  tab.press("b")
+  box = tab.bounding_box(css("#overview .wedge"))
+  expect box.width > 6.0 and box.height > 6.0
+  expect tab.bounding_boxes(css("#overview .mark")).all(it => it.y + it.height < box.y)
+}
+
 // Names a mark by the room that it takes up on the screen.
 fn look_of(box: BoundingBox) -> Text {
   if box.width > 1.25 * box.height { return "wide" }

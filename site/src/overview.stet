@@ -1,7 +1,7 @@
 // The whole line from end to end, with a mark over each coupling.
 import ./band { Band }
 import ./grip { Touch }
-import ./mark { Mark }
+import ./mark { Mark, Wedge }
 import ./plan { height, placement, x_of, y_of }
 import ./posts { Posts }
 import ./rail
@@ -96,6 +96,7 @@ view Line() {
 
 view SmallTrain() {
   live length = 80.0 * plan.scale
+  live squeeze = min(1.0, @length / 8.0)
 
   for number, pose in session.poses key number {
     <g
@@ -108,12 +109,15 @@ view SmallTrain() {
       if number == 0 {
         <path d="M {@length / 2.0} -7 v -5 H 0.5 v 5 M {-@length / 2.0} -7 v -4 h 2 v 4"/>
       }
+      if session.brakes[number] != :off {
+        <g transform="translate(0 5.5) scale({@squeeze} 1)"><Wedge/></g>
+      }
     </g>
   }
   for index, coupling in session.couplings key index {
     <g
       data-coupling={index + 1}
-      transform="{placement(session.coupling_poses[index])} translate(0 -17) scale({min(1.0, @length / 8.0)} 1)"
+      transform="{placement(session.coupling_poses[index])} translate(0 -17) scale({@squeeze} 1)"
     >
       <Mark state={coupling.state()}/>
     </g>

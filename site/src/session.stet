@@ -7,7 +7,7 @@ import ./coupling { Play }
 import ./grip { Grip, Touch }
 import ./link
 import ./rail { Rail, millimeters }
-import ./railway { Direction, Hand, Layout, Railway, Throttle }
+import ./railway { Direction, Hand, Layout, Lever, Railway, Throttle }
 import ./scenes { Scene }
 import ./screen
 import ./track { Height, Post }
@@ -54,6 +54,7 @@ pub live coupling_poses =
   List.filled_by(@couplings.size, index => @rail.at_coupling(@railway.train, index + 1))
 
 pub live couplings = @railway.train.couplings()
+pub live brakes = @railway.brakes()
 
 live pace = if @is_paused { 0.0 } else if @is_slow { slow_pace } else { 1.0 }
 
@@ -216,3 +217,5 @@ pub fn set_throttle(throttle: Throttle) {
   @railway.throttle = throttle
   if throttle != :off { @is_paused = false }
 }
+
+pub fn set_lever(lever: Lever) { @railway.lever = lever }

@@ -1,16 +1,11 @@
 // The page is run beside a second railway that's never drawn, and has to show just what that does.
 import test_tabs { BrowserTab, css, wait }
 import ./coupling { Coupling, State, millimeter }
-import ./helpers { numbers, open_page, outline_in_key }
+import ./helpers { numbers, open_page, outline_in_key, span, time_on, wedged }
 import ./rail { Pose }
 import ./recorder { Ink, Sheet }
 
 with test_tabs
-
-// How many milliseconds the page's railway has run, until its first sheet scrolls away.
-fn time_on(tab: BrowserTab) -> Int {
-  (-numbers(tab, ".paper g:first-child", "transform")[0]).to_int_clamped()
-}
 
 fn expect_whole_line(tab: BrowserTab, twin: Railway) {
   for number, pose in Rail(twin.layout.track).poses(twin.train) {
@@ -19,6 +14,8 @@ fn expect_whole_line(tab: BrowserTab, twin: Railway) {
     expect x.is_near(22.0 + 0.1156 * pose.x, 0.011) and y.is_near(130.0 - 0.1 * pose.height, 0.011)
     expect (-degrees).to_radians().tan().is_near(pose.slope.tan() * 0.1 / 0.1156, 0.002)
   }
+
+  expect wedged(tab) == span(0, twin.train.wagon_count()).filter(n => twin.brakes()[n] != :off)
 
   outlines = State.all.map(state => outline_in_key(tab, state.name))
   expect tab.count(css("#overview .mark")) == twin.train.wagon_count()
@@ -41,6 +38,11 @@ fn expect_close_up(tab: BrowserTab, twin: Railway, star: Int) -> List<State> {
     }
 
     expect is_drawn_at(tab, drawn, pose)
+    brake = twin.brakes()[number]
+    expect tab.count(css("{drawn} .brake")) == if brake == :off { 0 } else { 1 }
+    if brake != :off {
+      expect tab.attribute(css("{drawn} .brake"), "data-brake") == brake.name
+    }
 
     // Both of a drawn vehicle's couplings are drawn too.
     for joined in max(number, 1)..=min(number + 1, stands.size - 1) {

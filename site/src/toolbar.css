@@ -1,5 +1,6 @@
 .toolbar, .group { display: flex; flex-wrap: wrap; align-items: center; gap: 6px }
 .toolbar { justify-content: space-between; gap: 8px 16px; padding: 7px 12px }
+.levers { column-gap: 16px }
 .playback { gap: 0 }
 
 /* These have fixed widths, so that no button moves when their words change. */
@@ -11,5 +12,6 @@ input { width: 8rem }
 @media (max-width: 560px) {
   .group { width: 100% }
   .group > button, .segmented, .segmented > button { flex: 1 }
+  .levers span { width: 3.5rem }
   input { width: calc(100% - 5.5rem) }
 }

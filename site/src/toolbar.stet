@@ -1,24 +1,15 @@
 // The buttons that move the train, and those that control time.
 import icons { Icon }
-import ./railway { Throttle }
+import ./railway { Lever, Throttle }
 import ./session
 import ./sound
 
 pub view Toolbar() {
   <div class="toolbar">
     <Knocks/>
-    <div class="group">
-      <span id="throttle">"Throttle"</span>
-      <div class="segmented" role="group" aria-labelledby="throttle">
-        for setting in Throttle.all {
-          <button
-            aria-pressed={session.railway.throttle == setting}
-            on.click={session.set_throttle(setting)}
-          >
-            {setting.label}
-          </button>
-        }
-      </div>
+    <div class="group levers">
+      <ThrottleLever/>
+      <BrakeLever/>
     </div>
     <Playback/>
   </div>
@@ -43,6 +34,38 @@ view Knocks() {
       "Nudge"<Icon name={icons.arrow_right}/>
     </button>
     <button on.click={session.snatch()}><Icon name={icons.zap}/>"Snatch"</button>
+  </div>
+}
+
+view ThrottleLever() {
+  <div class="group">
+    <span id="throttle">"Throttle"</span>
+    <div class="segmented" role="group" aria-labelledby="throttle">
+      for setting in Throttle.all {
+        <button
+          aria-pressed={session.railway.throttle == setting}
+          on.click={session.set_throttle(setting)}
+        >
+          {setting.label}
+        </button>
+      }
+    </div>
+  </div>
+}
+
+view BrakeLever() {
+  <div class="group">
+    <span id="brake">"Brake"</span>
+    <div class="segmented" role="group" aria-labelledby="brake">
+      for setting in Lever.all {
+        <button
+          aria-pressed={session.railway.lever == setting}
+          on.click={session.set_lever(setting)}
+        >
+          {setting.label}
+        </button>
+      }
+    </div>
   </div>
 }
 
