@@ -1,5 +1,5 @@
 // Whole railways under their brakes.
-import ./coupling { millimeter, newton }
+import ./coupling { State, millimeter, newton }
 import ./helpers { span }
 import ./link
 import ./railway { Railway }
@@ -123,4 +123,40 @@ test "a wagon that's snatched off brakes itself to a stand, whatever the lever s
   railway.lever = :off
   railway.run(2000)
   expect braked(railway) == [30] and railway.train.vehicles[30] == stopped
+}
+
+test "a handbrake takes the air brake's place at once, and the air goes past it" {
+  var railway = level_train(wagons: 3)
+  railway.set_handbrake(2, true)
+  expect railway.brakes() == [:off, :off, :hand, :off]
+  railway.lever = :train
+  railway.run(150)
+  expect railway.brakes() == [:engine, :air, :hand, :air]
+  railway.set_handbrake(2, false)
+  expect railway.brakes() == [:engine, :air, :air, :air]
+}
+
+// Sets these handbrakes on ten coal wagons on a steep hill, and stands them back at their start.
+fn parked(wagons: [Int]) -> Railway {
+  var railway = railway_at("0.0.0.100.400.700.1000.1000.1000.1000.1000-cccccccccc-10-4500-even")
+  for wagon in wagons { railway.set_handbrake(wagon, true) }
+  Railway(railway.layout)
+}
+
+test "one handbrake doesn't hold ten coal wagons on a hill" {
+  var railway = parked([10])
+  start = railway.train.vehicles[10].position
+  railway.run(5000)
+  expect railway.train.vehicles[10].position < start - 500 * millimeter
+}
+
+test "two handbrakes hold them, hanging from the tail or leaning on the front, with no creep" {
+  (wagons, first, last, state) =
+    each(([9, 10], 1, 9, State.stretched), ([1, 2], 3, 10, State.bunched))
+  var railway = parked(wagons)
+  start = railway.train.vehicles.map(it => it.position)
+  expect (start[5] - 4500 * millimeter).abs() < 60 * millimeter
+  railway.run(60_000)
+  expect railway.train.vehicles.map(it => it.position) == start
+  expect span(first, last).all(n => railway.train.coupling(n).state() == state)
 }

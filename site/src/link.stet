@@ -1,6 +1,7 @@
 // Writes a layout as a short code for a link, and reads it back. A code has the posts' heights, a
 // letter for each load, the free play, the train's place and its spacing, as in
-// "0.0.0.0.100.200.100.0.0.0.0-ccote-10-5000-even".
+// "0.0.0.0.100.200.100.0.0.0.0-ccote-10-5000-even". A wagon's letter is a capital if its
+// handbrake is set.
 import ./coupling { Play }
 import ./railway { Layout }
 import ./track { Distance, Height, Track }
@@ -9,7 +10,12 @@ import ./vehicle { Cargo }
 
 pub fn write(layout: Layout) -> Text {
   heights = layout.track.heights.map(height => "{height}").join(".")
-  loads = layout.loads.map(cargo => "{Char(cargo.name[0])}").join("")
+  var loads = ""
+  for index, cargo in layout.loads {
+    letter = cargo.name.first_bytes(1)
+    loads.add(if layout.handbrakes.has(index + 1) { letter.upper_ascii() } else { letter })
+  }
+
   spacing = if layout.is_closed_up { "closed" } else { "even" }
   "{heights}-{loads}-{layout.play}-{layout.middle}-{spacing}"
 }
@@ -19,10 +25,11 @@ pub fn parse(code: Str) -> Layout? {
   if spacing is not "closed" | "even" { return none }
   Layout {
     track: try parse_track(heights),
-    loads: try parse_loads(loads),
+    loads: try parse_loads(loads.lower_ascii()),
     play: try Play.of(try play.to_int()),
     middle: try Distance.of(try middle.to_int()),
     is_closed_up: spacing == "closed",
+    handbrakes: parse_handbrakes(loads),
   }
 }
 
@@ -40,4 +47,13 @@ fn parse_loads(letters: Str) -> Loads? {
   }
 
   Loads.of(loads)
+}
+
+fn parse_handbrakes(letters: Str) -> Set<Int> {
+  var wagons = Set<Int>()
+  for index, letter in letters.bytes {
+    if letter is 'A'..='Z' { wagons.add(index + 1) }
+  }
+
+  wagons
 }

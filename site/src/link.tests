@@ -8,8 +8,10 @@ test "any layout reads back the same" (
   play: Play,
   middle: Distance,
   is_closed_up: Bool,
+  braked: List<u8>,
 ) {
-  var layout = Layout { track: Track.level(), loads, play, middle, is_closed_up }
+  handbrakes = Set.of(braked.map(at => Int(at) % loads.size + 1))
+  var layout = Layout { track: Track.level(), loads, play, middle, is_closed_up, handbrakes }
   for (post, height) in bends { layout.track.bend(post, height) }
 
   expect parse(write(layout)) == layout
@@ -24,6 +26,11 @@ test "a link that has been shared keeps its meaning" {
   }
 }
 
+test "a capital letter is a wagon with its handbrake set" {
+  layout = parse("{hump}-CotE-10-5000-even") else panic("it wasn't read")
+  expect layout.loads == [:coal, :oil, :timber, :empty] and layout.handbrakes == Set.of([1, 4])
+}
+
 test "a code that's cut short or out of range is refused" {
   too_many = "c".repeat(61)
   for rest in [
@@ -32,6 +39,7 @@ test "a code that's cut short or out of range is refused" {
     "-10-5000-even",
     "{too_many}-10-5000-even",
     "x-10-5000-even",
+    "X-10-5000-even",
     "c-17-5000-even",
     "c-10-10001-even",
   ] {

@@ -35,14 +35,16 @@ pub table Lever | label: Str {
   train         | "Train"
 }
 
-// All that's needed to set the toy up. `Train.new` explains the last two fields.
+// All that's needed to set the toy up. `Train.new` explains `middle` and `is_closed_up`.
 pub data Layout {
   track: Track,
   loads: Loads,
   play: Play,
   middle: Distance,
   is_closed_up: Bool = false,
-}
+  // The numbers of the wagons whose handbrakes are set.
+  handbrakes: Set<Int> = Set(),
+} where handbrakes.all(wagon => 1 <= wagon <= loads.size)
 
 // A hand that's holding a vehicle, with an effort in thousandths. That's negative to the left.
 pub data Hand { vehicle: Int, effort: Int } where -1000 <= effort <= 1000
@@ -69,17 +71,23 @@ pub fn Railway.new(take layout: Layout) -> Railway {
   claim result.layout == old layout and result.throttle == :off
   claim result.lever == :off and result.pipe.is_released()
 
+  // The handbrakes hold from the first moment, and no other brake is on.
+  claim before Train.step(brakes: brakes) {
+    every n in 0..brakes.size { brakes[n] == if (old layout).handbrakes.has(n) { :hand } else { :off } }
+  }
+
   var train = Train(layout.loads, layout.play, layout.middle, is_closed_up: layout.is_closed_up)
-  settle(edit train, layout.track)
+  settle(edit train, layout)
   Railway { recorder: Recorder(layout.loads.size), pipe: Pipe(layout.loads.size), layout, train }
 }
 
 // Eases a new train down onto the hills. If it were simply let go, it would rattle for a long time.
-fn settle(edit train: Train, track: Track) {
-  for braking in [400, 400, 400, 200, 50] {
+fn settle(edit train: Train, layout: Layout) {
+  brakes = List.filled_by(train.vehicles.size, n => if layout.handbrakes.has(n) { Brake.hand } else { :off })
+  for damping in [400, 400, 400, 200, 50] {
     for _ in 0..1000 {
-      train.step(track, [], List.filled(train.vehicles.size, Brake.off))
-      for n in 0..train.vehicles.size { train.knock(n, -train.vehicles[n].speed / braking) }
+      train.step(layout.track, [], brakes)
+      for n in 0..train.vehicles.size { train.knock(n, -train.vehicles[n].speed / damping) }
     }
   }
 }
@@ -140,13 +148,21 @@ fn Railway.drives(self, hand: Hand?) -> List<Drive> {
 
 // The brake that's on for each vehicle, from the engine back.
 pub fn Railway.brakes(self) -> List<Brake> {
-  List.filled_by(@train.vehicles.size, number => {
-    if number == 0 {
-      if @lever == :off { Brake.off } else { :engine }
-    } else {
-      if @pipe.is_on(number) { Brake.air } else { :off }
-    }
-  })
+  claim result.size == @train.vehicles.size
+  claim result[0] == if @lever is :engine | :train { :engine } else { :off }
+  claim every wagon in 1..result.size {
+    (result[wagon] == :hand) == @layout.handbrakes.has(wagon)
+      and (result[wagon] == :air) == (@pipe.is_on(wagon) and not @layout.handbrakes.has(wagon))
+      and result[wagon] != :engine
+  }
+
+  List.filled_by(@train.vehicles.size, number => @brake(number))
+}
+
+fn Railway.brake(self, number: Int) -> Brake {
+  if number == 0 { return if @lever == :off { :off } else { :engine } }
+  if @layout.handbrakes.has(number) { return :hand }
+  if @pipe.is_on(number) { :air } else { :off }
 }
 
 // Whether the train has met the buffer stop that the engine is driving it toward. Wagons that
@@ -194,6 +210,18 @@ pub fn Railway.load(edit self, wagon: Int, cargo: Cargo) {
 
   @layout.loads[wagon - 1] = cargo
   @train.load(wagon, cargo)
+}
+
+pub fn Railway.set_handbrake(edit self, wagon: Int, is_set: Bool) {
+  require 1 <= wagon <= @layout.loads.size
+
+  claim every n: Int {
+    @layout.handbrakes.has(n) == if n == wagon { is_set } else { (old @layout).handbrakes.has(n) }
+  }
+
+  claim @train == old @train and @pipe == old @pipe and @lever == old @lever
+
+  if is_set { @layout.handbrakes.add(wagon) } else { @layout.handbrakes.swap_remove(wagon) }
 }
 
 // The numbers of the couplings that have parted.
