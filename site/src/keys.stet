@@ -15,6 +15,7 @@ pub type Shortcut =
   | brake_off
   | brake_engine
   | brake_train
+  | handbrake
   | previous
   | next
   | pause
@@ -30,6 +31,7 @@ pub const commands: List<Command<Shortcut>> = [
   Command { id: :brake_off, label: "Brake lever to Off", keys: "v" },
   Command { id: :brake_engine, label: "Brake lever to Engine", keys: "b" },
   Command { id: :brake_train, label: "Brake lever to Train", keys: "n" },
+  Command { id: :handbrake, label: "Set or release the handbrake", keys: "h" },
   Command { id: :previous, label: "Choose the wagon ahead", keys: "q" },
   Command { id: :next, label: "Choose the wagon behind", keys: "e" },
   Command { id: :pause, label: "Pause or play", keys: "p" },
@@ -53,6 +55,7 @@ pub fn press(event: KeyEvent) {
     :brake_off => session.set_lever(:off)
     :brake_engine => session.set_lever(:engine)
     :brake_train => session.set_lever(:train)
+    :handbrake => session.toggle_handbrake()
     :previous => session.choose(max(session.chosen - 1, 0))
     :next => session.choose(min(session.chosen + 1, session.railway.train.wagon_count()))
     :pause => session.toggle_pause()

@@ -23,8 +23,10 @@ pub var railway = scenes.open(:hills)
 // This is none once the player has changed the track or the train.
 pub var scene: Scene? = :hills
 
-// The wagons that have been cut off the tail wait here in order, so that no load is lost.
-var siding: List<Cargo> = []
+// The wagons that have been cut off the tail wait here in order, so that no load or handbrake is
+// lost.
+data Wagon { cargo: Cargo, has_handbrake_set: Bool = false }
+var siding: List<Wagon> = []
 
 // For someone who has asked for less motion, nothing moves until they make it.
 pub var is_paused = Window.matches_media("(prefers-reduced-motion: reduce)")
@@ -55,6 +57,7 @@ pub live coupling_poses =
 
 pub live couplings = @railway.train.couplings()
 pub live brakes = @railway.brakes()
+pub live handbrakes = @railway.layout.handbrakes
 
 live pace = if @is_paused { 0.0 } else if @is_slow { slow_pace } else { 1.0 }
 
@@ -107,8 +110,9 @@ fn show(next: Scene) {
   set_up(scenes.open(next), scenes.star(next))
 }
 
-// Every change that the player makes to the layout ends with this.
-fn keep_change(control: Str) {
+// Every change that the player makes to the layout ends with this. One that names no
+// `control` is always a step back of its own.
+fn keep_change(control: Str = "") {
   @scene = none
   address.keep_layout(@railway.layout, control)
 }
@@ -127,7 +131,7 @@ fn set_up(take next: Railway, star: Int) {
 pub fn bend(post: Post, height: Height) {
   if @track.heights[post] == height { return }
   @railway.bend(post, height)
-  keep_change("post {post}")
+  keep_change(control: "post {post}")
 }
 
 // Loads the wagons from one number to another, which may be in either order.
@@ -136,22 +140,42 @@ pub fn load(from: Int, to: Int, cargo: Cargo) {
     if min(from, to) <= wagon <= max(from, to) { @railway.load(wagon, cargo) }
   }
 
-  keep_change("wagon {from}")
+  keep_change(control: "wagon {from}")
+}
+
+// The engine has none.
+pub fn toggle_handbrake() {
+  if @chosen == 0 { return }
+  @railway.set_handbrake(@chosen, not @handbrakes.has(@chosen))
+  keep_change()
+}
+
+pub fn release_handbrakes() {
+  if @handbrakes.is_empty() { return }
+  for wagon in @handbrakes.keys() { @railway.set_handbrake(wagon, false) }
+
+  keep_change()
 }
 
 // Wagons come back from the siding first, and any new ones carry `cargo`.
 pub fn set_length(wagons: Size, cargo: Cargo) {
-  var stock = @railway.layout.loads + @siding
-  while stock.size < wagons { stock.push(cargo) }
+  layout = @railway.layout
+  var stock = List.filled_by(layout.loads.size, index => {
+    Wagon { cargo: layout.loads[index], has_handbrake_set: layout.handbrakes.has(index + 1) }
+  })
+
+  stock.extend(@siding)
+  while stock.size < wagons { stock.push(Wagon { cargo }) }
 
   @siding = stock[wagons..]
-  rebuild(Layout { ..@railway.layout, loads: stock[..wagons] })
-  keep_change("length")
+  set = List.filled_by(wagons, index => index + 1).filter(n => stock[n - 1].has_handbrake_set)
+  rebuild(Layout { ..layout, loads: stock[..wagons].map(it => it.cargo), handbrakes: Set.of(set) })
+  keep_change(control: "length")
 }
 
 pub fn set_play(play: Play) {
   rebuild(Layout { ..@railway.layout, play })
-  keep_change("free play")
+  keep_change(control: "free play")
 }
 
 pub fn choose(number: Int) {

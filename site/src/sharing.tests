@@ -8,6 +8,7 @@ test "a copied link opens the same track and train" {
   tab.type("Wagons", "2")
   tab.type("Free play", "7")
   tab.click("Wagon 2: empty")
+  tab.click("Handbrake")
   tab.press_in("Height of post 2", "up")
   tab.click("Copy link")
   copied = tab.copied() else panic("nothing was copied")
@@ -15,7 +16,7 @@ test "a copied link opens the same track and train" {
 
   friend = open_page(address: "/?{query else ""}")
   expect friend.texts(css(".sliders b")) == ["2", "7 mm"]
-  expect friend.is_visible("Wagon 1: empty") and friend.is_visible("Wagon 2: coal")
+  expect friend.is_visible("Wagon 1: empty") and friend.is_visible("Wagon 2: coal, handbrake set")
   expect friend.attribute("Height of post 2", "aria-valuenow") == "350"
 }
 
@@ -40,7 +41,7 @@ test "the player's own railway is still there after a reload, or a look at a sce
   expect tab.attribute("Height of post 2", "aria-valuenow") == "350"
 }
 
-// All that the page shows of the track, the loads, the free play and the scene.
+// All that the page shows of the track, the loads, the handbrakes, the free play and the scene.
 fn on_show(tab: BrowserTab) -> List<Text> {
   heights =
     List.filled_by(11, n => tab.attribute("Height of post {n + 1}", "aria-valuenow") else "")
@@ -51,7 +52,7 @@ fn on_show(tab: BrowserTab) -> List<Text> {
   heights + loads + tab.texts(css(".sliders b, .scenes [aria-pressed=true]"))
 }
 
-type Change = bend | load | load_all | length | play | scene
+type Change = bend | load | load_all | length | play | handbrake | scene
 
 fn make(tab: BrowserTab, change: Change) {
   match change {
@@ -60,6 +61,7 @@ fn make(tab: BrowserTab, change: Change) {
     :load_all => tab.click("Load all")
     :length => tab.type("Wagons", "7")
     :play => tab.type("Free play", "3")
+    :handbrake => tab.click("Handbrake")
     :scene => tab.click("Run-in")
   }
 }

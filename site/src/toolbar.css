@@ -1,6 +1,7 @@
 .toolbar, .group { display: flex; flex-wrap: wrap; align-items: center; gap: 6px }
 .toolbar { justify-content: space-between; gap: 8px 16px; padding: 7px 12px }
 .levers { column-gap: 16px }
+.handbrake[aria-pressed="true"] { background: var(--ink); color: var(--brake) }
 .playback { gap: 0 }
 
 /* These have fixed widths, so that no button moves when their words change. */

@@ -11,6 +11,7 @@ pub view Toolbar() {
       <ThrottleLever/>
       <BrakeLever/>
     </div>
+    <Handbrakes/>
     <Playback/>
   </div>
 }
@@ -66,6 +67,20 @@ view BrakeLever() {
         </button>
       }
     </div>
+  </div>
+}
+
+view Handbrakes() {
+  <div class="group">
+    <button
+      class="handbrake"
+      disabled={session.chosen == 0}
+      aria-pressed={session.handbrakes.has(session.chosen)}
+      on.click={session.toggle_handbrake()}
+    >
+      <Icon name={icons.circle_parking}/>"Handbrake"
+    </button>
+    <button class="ghost" on.click={session.release_handbrakes()}>"Release all handbrakes"</button>
   </div>
 }
 

@@ -33,6 +33,9 @@ footer { color: var(--muted-foreground); font-size: 0.78rem }
 }
 .tiles button[data-body="coal"] { color: white }
 
+/* A set handbrake gives a tile a frame, in the colors of its sign in the close-up. */
+.tiles .handbraked { box-shadow: inset 0 0 0 1.5px var(--brake), 0 0 0 1.5px var(--ink); z-index: 1 }
+
 @media (max-width: 1139px) {
   section { gap: 10px }
   .sliders input { height: 34px }

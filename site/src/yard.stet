@@ -75,10 +75,12 @@ view Tiles(brush: Cargo) {
   >
     for index, cargo in @loads key index {
       number = index + 1
+      is_set = session.handbrakes.has(number)
       <button
         class="plain"
         data-body={cargo.name}
-        aria-label="Wagon {number}: {cargo.name}"
+        class.handbraked={is_set}
+        aria-label="Wagon {number}: {cargo.name}{if is_set { ", handbrake set" } else { "" }}"
         on.click={session.load(number, number, brush)}
         on.pointerdown={if event.button == 0 { @sweep_from = number }}
         on.pointerenter={if @sweep_from is some(from) { session.load(from, number, brush) }}
