@@ -1,4 +1,4 @@
-section { display: grid; align-content: space-between }
+section { display: grid; align-content: space-between; --wash: color-mix(in srgb, var(--brake) 45%, transparent) }
 
 header, footer {
   display: flex;
@@ -14,7 +14,10 @@ footer { padding-block: 0 8px; color: var(--muted-foreground); font-size: 0.78re
 footer b { color: var(--ink) }
 .records { display: flex; flex-wrap: wrap; gap: 2px 16px }
 
-.tally { display: flex; flex-wrap: wrap; gap: 0 12px; margin: 0; padding: 0; font-size: 0.8rem }
+.key { display: flex; flex-wrap: wrap; gap: 0 12px; font-size: 0.8rem }
+.swatch { display: inline-block; width: 16px; height: 10px; background: var(--wash) }
+
+.tally { display: flex; flex-wrap: wrap; gap: 0 12px; margin: 0; padding: 0 }
 .tally li { display: block; white-space: nowrap }
 .tally b { display: inline-block; min-width: 2.2ch; text-align: right }
 
@@ -26,7 +29,9 @@ text { fill: var(--muted-foreground); font-size: 11px }
 .chosen { fill: var(--ink) }
 
 /* Smoothed edges would leave a pale seam between one stroke and the next. */
-.ink { stroke: var(--state); shape-rendering: crispEdges }
+.ink, .braking { shape-rendering: crispEdges }
+.braking { stroke: var(--wash) }
+.ink { stroke: var(--state) }
 .ink[data-shade="0"] { stroke-opacity: 0.13 }
 .ink[data-shade="1"] { stroke-opacity: 0.32 }
 .ink[data-shade="2"] { stroke-opacity: 0.65 }

@@ -23,14 +23,17 @@ pub view Chart() {
   <section class="panel" aria-labelledby="chart-title">
     <header>
       <h2 id="chart-title">"Jolts along the train"</h2>
-      <Tally/>
+      <div class="key">
+        <Tally/>
+        <span id="braking-key"><i class="swatch"></i>" wagon braked"</span>
+      </div>
     </header>
     <svg
       id="chart"
       class="drawing"
       viewBox="0 0 {@width} {height}"
       role="img"
-      aria-label="The force in each coupling over the last eight seconds"
+      aria-label="The force in each coupling, and when each wagon was braked, over the last eight seconds"
     >
       <g transform="translate({plot_left} {plot_top})">
         <Axes/>
@@ -116,6 +119,13 @@ view Paper() {
 }
 
 view Strokes(sheet: Sheet) {
+  // The brakes come first, so that the ink lies over them.
+  if not sheet.brakings.is_empty() {
+    <path
+      class="braking"
+      d={sheet.brakings.map(it => line(sheet, it.wagon, it.from, it.to)).join("")}
+    />
+  }
   for ink, path in paths(sheet) key ink {
     <path class="ink" data-state={ink.state.name} data-shade={ink.shade} d={path}/>
   }
@@ -125,11 +135,14 @@ view Strokes(sheet: Sheet) {
 fn paths(sheet: Sheet) -> Map<Ink, Text> {
   var by_ink = Map<Ink, Text>()
   for stroke in sheet.strokes {
-    line = "M {stroke.from - sheet.start} {stroke.coupling} H {stroke.to - sheet.start} "
-    by_ink.get_or_insert(stroke.ink, "").add(line)
+    by_ink.get_or_insert(stroke.ink, "").add(line(sheet, stroke.coupling, stroke.from, stroke.to))
   }
 
   by_ink
+}
+
+fn line(sheet: Sheet, row: Int, from: Int, to: Int) -> Text {
+  "M {from - sheet.start} {row} H {to - sheet.start} "
 }
 
 // The train stands on end beside its rows, so that a change of load can be matched to an echo.

@@ -1,5 +1,5 @@
 import test_tabs { css, wait }
-import ./helpers { numbers, open_level_line, open_page }
+import ./helpers { numbers, open_level_line, open_level_train, open_page, set_lever }
 
 with test_tabs
 
@@ -37,6 +37,21 @@ test "a nudge into the train is the hardest push, until Reset" {
   expect tab.texts(css("#hardest b")) != ["3.7 N"]
   tab.click("Reset")
   expect tab.texts(css("#hardest-push")) == ["Hardest push: 0.0 N"]
+}
+
+// The air reaches wagons 1 and 3 after 50 and 150 ms, which are in the samples from 40 and 140.
+test "each wagon's row is shaded from when its brake came on, and the key says so" {
+  tab = open_level_train(wagons: 3)
+  tab.click("Pause")
+  tab.type("Chosen wagon", "2")
+  tab.click("Handbrake")
+  tab.click("Reset")
+  set_lever(tab, "Train")
+  tab.click("Play")
+  wait(800ms)
+  expect numbers(tab, ".paper g:first-child .braking", "d")
+    == [0.0, 2.0, 500.0, 40.0, 1.0, 500.0, 140.0, 3.0, 500.0]
+  expect tab.texts(css("#braking-key")) == ["wagon braked"]
 }
 
 test "the paper scrolls left by a second each second" {

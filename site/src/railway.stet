@@ -122,7 +122,7 @@ pub fn Railway.run(edit self, milliseconds: Int, hand: Hand? = none) {
     brakes = @brakes()
     @pipe.step(@lever == :train, @train.parted)
     @train.step(@layout.track, @drives(hand), brakes)
-    @recorder.observe(@train.couplings())
+    @recorder.observe(@train.couplings(), brakes[1..])
     if @has_arrived() { @throttle = :off }
   }
 }

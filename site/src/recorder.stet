@@ -1,6 +1,7 @@
 // A chart recorder with a pen for each coupling. It's shown the couplings every millisecond, so it
 // catches jolts that come and go between two frames.
 import ./coupling { Coupling, State, newton }
+import ./vehicle { Brake }
 
 // These are in milliseconds. The paper comes in sheets, so that only the newest has to be redrawn.
 pub const sample_time = 20
@@ -19,7 +20,10 @@ pub data Ink { state: State, shade: Int = 0 }
 // A stretch of time through which one pen kept to one ink. A slack coupling leaves none.
 pub data Stroke { coupling: Int, ink: Ink, from: Int, to: Int }
 
-pub data Sheet { key start: Int, strokes: List<Stroke> = [] }
+// A stretch of time in which a wagon was braked, for at least part of each sample.
+pub data Braking { wagon: Int, from: Int, to: Int }
+
+pub data Sheet { key start: Int, strokes: List<Stroke> = [], brakings: List<Braking> = [] }
 
 // A coupling ran out of free play at this time, and at this speed.
 pub data Bang { coupling: Int, time: Int, speed: Int, state: State }
@@ -33,6 +37,10 @@ type Pen {
   peak: Int = 0,
   // Where its latest stroke is in the open sheet.
   stroke: Int? = none,
+  // Whether the wagon behind its coupling has been braked in this sample.
+  is_braked: Bool = false,
+  // Where that wagon's latest braking is in the open sheet.
+  braking: Int? = none,
 }
 
 pub type Recorder {
@@ -58,9 +66,9 @@ pub fn Recorder.loudest_after(self, time: Int) -> Bang? {
   @bangs.filter(bang => bang.time > time).max_by(bang => bang.speed)
 }
 
-// Records one millisecond.
-pub fn Recorder.observe(edit self, couplings: [Coupling]) {
-  require couplings.size == @pens.size
+// Records one millisecond. `brakes` has one for each wagon, and none for the engine.
+pub fn Recorder.observe(edit self, couplings: [Coupling], brakes: [Brake]) {
+  require couplings.size == @pens.size and brakes.size == @pens.size
 
   // No pull, push or parting is missed, however brief, and none is made up.
   claim is_hardest(@hardest_pull, old @hardest_pull, couplings, 1)
@@ -68,7 +76,7 @@ pub fn Recorder.observe(edit self, couplings: [Coupling]) {
   claim @has_seen_parting == (old @has_seen_parting or couplings.any(it => it.is_parted))
 
   @time += 1
-  for index, coupling in couplings { @follow(index, coupling) }
+  for index, coupling in couplings { @follow(index, coupling, brakes[index]) }
   if @time % sample_time == 0 { @end_sample() }
   if @time % sheet_time == 0 { @turn_sheet() }
 }
@@ -80,7 +88,7 @@ spec fn is_hardest(force: Int, earlier: Int, couplings: [Coupling], sign: Int) -
     and (force == earlier or couplings.any(it => force == sign * it.force()))
 }
 
-fn Recorder.follow(edit self, index: Int, coupling: Coupling) {
+fn Recorder.follow(edit self, index: Int, coupling: Coupling, brake: Brake) {
   (state, force, speed) = (coupling.state(), coupling.force(), coupling.speed.abs())
   if @pens[index].state == :slack and state is :stretched | :bunched and speed >= softest_bang {
     @bangs.push(Bang { coupling: index + 1, time: @time, speed, state })
@@ -92,6 +100,7 @@ fn Recorder.follow(edit self, index: Int, coupling: Coupling) {
   edit pen = @pens[index]
   pen.state = state
   if force.abs() > pen.peak.abs() { pen.peak = force }
+  if brake != :off { pen.is_braked = true }
 }
 
 fn Recorder.end_sample(edit self) {
@@ -100,7 +109,9 @@ fn Recorder.end_sample(edit self) {
     edit pen = @pens[index]
     sample = Stroke { coupling: index + 1, ink: pen.ink(), from: now - sample_time, to: now }
     pen.draw(sample, edit @open_sheet.strokes)
+    pen.mark(Braking { wagon: index + 1, from: sample.from, to: now }, edit @open_sheet.brakings)
     pen.peak = 0
+    pen.is_braked = false
   }
 
   @bangs.retain(bang => now - bang.time < bang_time)
@@ -124,9 +135,23 @@ fn Pen.draw(edit self, sample: Stroke, edit strokes: List<Stroke>) {
   }
 }
 
+fn Pen.mark(edit self, sample: Braking, edit brakings: List<Braking>) {
+  if not @is_braked {
+    @braking = none
+  } else if @braking is some(latest) {
+    brakings[latest].to = sample.to
+  } else {
+    @braking = brakings.size
+    brakings.push(sample)
+  }
+}
+
 fn Recorder.turn_sheet(edit self) {
   now = @time
   @full_sheets.push(Frozen.of(replace(edit @open_sheet, Sheet { start: now })))
   @full_sheets.retain(sheet => sheet.start >= now - history)
-  for edit pen in @pens { pen.stroke = none }
+  for edit pen in @pens {
+    pen.stroke = none
+    pen.braking = none
+  }
 }

@@ -7,7 +7,7 @@ fn drawn_out(millimeters: Int, speed: Int = 0) -> Coupling {
 }
 
 fn watch(edit recorder: Recorder, couplings: [Coupling], milliseconds: Int) {
-  for _ in 0..milliseconds { recorder.observe(couplings) }
+  for _ in 0..milliseconds { recorder.observe(couplings, couplings.map(_ => Brake.off)) }
 }
 
 test "each pen draws its own coupling, and a slack one draws nothing" {
@@ -103,6 +103,29 @@ test "each sample of each row has just the ink of its strongest force" (spells: 
       drawn = strokes.filter(it => it.coupling == row + 1 and it.from < end and end - 20 < it.to)
       wanted = plain_ink(moments[end - 20..end].map(moment => moment[row]))
       expect drawn.size <= 1 and drawn.first()?.ink == wanted
+    }
+  }
+}
+
+data BrakeSpell { brakes: [Brake; 2], milliseconds: Stay }
+
+test "each sample of each row is marked just if its wagon was braked in it" (
+  spells: List<BrakeSpell>,
+) {
+  var recorder = Recorder(2), moments = List<[Brake; 2]>()
+  for spell in spells {
+    for _ in 0..spell.milliseconds {
+      recorder.observe([loose, drawn_out(7)], spell.brakes)
+      moments.push(spell.brakes)
+    }
+  }
+
+  marks = recorder.full_sheets.flat_map(sheet => sheet.brakings) + recorder.open_sheet.brakings
+  for end in 20..=moments.size by 20 {
+    if end <= moments.size - 8000 { continue }
+    for row in 0..2 {
+      drawn = marks.count(it => it.wagon == row + 1 and it.from < end and end - 20 < it.to)
+      expect drawn == if moments[end - 20..end].any(moment => moment[row] != :off) { 1 } else { 0 }
     }
   }
 }

@@ -104,6 +104,16 @@ fn expect_chart(tab: BrowserTab, twin: Railway) {
 fn expect_sheet(tab: BrowserTab, index: Int, sheet: Sheet, now: Int) {
   drawn = ".paper g:nth-child({index + 1})"
   expect numbers(tab, drawn, "transform") == [F64(sheet.start - now), 0.0]
+  if sheet.brakings.is_empty() {
+    expect tab.count(css("{drawn} .braking")) == 0
+  } else {
+    expect numbers(tab, "{drawn} .braking:first-child", "d") == sheet.brakings.flat_map(it => [
+      F64(it.from - sheet.start),
+      F64(it.wagon),
+      F64(it.to - sheet.start),
+    ])
+  }
+
   inks = Set.of(sheet.strokes.map(stroke => stroke.ink))
   expect tab.count(css("{drawn} .ink")) == inks.size
   for ink in inks {
