@@ -15,6 +15,20 @@ test "the page fits a phone and a tablet, and its caption never pushes the train
   expect not tab.overflows_horizontally(css("html, .panel"))
 }
 
+test "the brakes' controls are all on a phone's screen, and the page explains them" {
+  tab = open_page(address: "/?scene=braking")
+  tab.resize(360, 800)
+  wait(200ms)
+  for box in tab.bounding_boxes(css(".toolbar button, .scenes button, .records span, .key > *")) {
+    expect 0.0 <= box.x and box.x + box.width <= 360.0
+  }
+
+  expect not tab.overflows_horizontally(css("html, .panel"))
+  for figure in ["with 1 N", "of 0.1 N", "50 ms", "with 0.3 N"] {
+    expect tab.has_text(css(".brakes"), figure)
+  }
+}
+
 test "for someone who has asked for less motion, the train waits for Play" {
   tab = open_blank_tab()
   tab.set_reduced_motion(true)

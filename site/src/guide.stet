@@ -1,8 +1,8 @@
-// What the four states mean, and the keys.
+// What the four states mean, how the brakes work, and the keys.
 import widgets/shortcuts
 import ./coupling { State }
 import ./keys
-import ./mark { MarkIcon }
+import ./mark { MarkIcon, WedgeIcon }
 
 table meaning(state: State) -> Str {
   :stretched => "The pin is at the far end of its link, and the coupling can only pull."
@@ -26,9 +26,42 @@ pub view Guide() {
       "A bang is a pin reaching the end of its link. Take all the free play away, and the train "
       "rings like one long spring. Gravity here is a twelfth of ours, so that you can keep up."
     </p>
+    <Brakes/>
   </section>
   <section class="panel">
     <h2>"Keys"</h2>
     <shortcuts.Sheet commands={keys.commands}/>
   </section>
+}
+
+view Brakes() {
+  <h2>"A brake only ever resists"</h2>
+  <dl class="brakes">
+    <div>
+      <dt>"The lever"</dt>
+      <dd>
+        "Engine brakes the engine at once, with 1 N. Train does too, and also works each wagon's "
+        "air brake, of 0.1 N."
+      </dd>
+    </div>
+    <div>
+      <dt>"The air takes time"</dt>
+      <dd>
+        "It needs 50 ms to reach each wagon from the one ahead, so the tail runs in before it's "
+        "braked. A release travels in the same way."
+      </dd>
+    </div>
+    <div>
+      <dt>"A parting breaks the air pipe"</dt>
+      <dd>"The brakes come on from there back, whatever the lever says, until it's coupled up."</dd>
+    </div>
+    <div>
+      <dt>"Handbrakes"</dt>
+      <dd>
+        "A wagon's handbrake holds at once with 0.3 N, in place of its air brake, and stays set "
+        "through Reset. Its tile gets a frame. The engine has none."
+      </dd>
+    </div>
+  </dl>
+  <p><WedgeIcon/>" A wedge under a vehicle means that its brake is on."</p>
 }

@@ -21,3 +21,7 @@ pub view MarkIcon(state: State) {
 pub view Wedge() {
   <path class="wedge" d="M 0 -3.5 L 4 3.5 H -4 Z"/>
 }
+
+pub view WedgeIcon() {
+  <svg viewBox="-6 -6 12 12" width="15" aria-hidden="true"><Wedge/></svg>
+}

@@ -10,6 +10,7 @@ pub table Scene | title: Str {
   echo          | "Heavy tail"
   runaway       | "Run-in"
   snatch        | "Breakaway"
+  braking       | "Braking"
 }
 
 pub table caption(scene: Scene) -> Str {
@@ -19,6 +20,7 @@ pub table caption(scene: Scene) -> Str {
   :echo     => "Where the empties meet the coal, part of the bump goes on and part bounces back."
   :runaway  => "The front slows on the climb while the tail is still falling, so the slack runs in."
   :snatch   => "A hard snatch tears the engine off. It runs up to the buffers, rolls back and couples on again."
+  :braking  => "The air reaches the front wagons first, so the rest run in against them one by one."
 }
 
 // Sets a scene up, and sets it going.
@@ -29,6 +31,13 @@ pub fn open(scene: Scene) -> Railway {
     :starting => railway.throttle = :ahead
     :runaway => {}
     :snatch => railway.snatch(0)
+    :braking => {
+      // It opens on a train that has got up to speed, just as the brakes are put on.
+      railway.throttle = :ahead
+      railway.run(4000)
+      railway.throttle = :off
+      railway.lever = :train
+    }
   }
 
   railway
@@ -38,7 +47,7 @@ pub fn open(scene: Scene) -> Railway {
 pub table star(scene: Scene) -> Int {
   :hills or :bounce or :starting => 3
   :echo                          => 20
-  :runaway                       => 12
+  :runaway or :braking           => 12
   :snatch                        => 0
 }
 
@@ -76,6 +85,7 @@ fn layout(scene: Scene) -> Layout {
       play: 10,
       middle: 4200,
     }
+    :braking => Layout { track: plain(), loads: in_blocks([(30, :coal)]), play: 16, middle: 6000 }
   }
 }
 

@@ -3,7 +3,7 @@ import ./coupling { State }
 fn state_of(railway: Railway, number: Int) -> State { railway.train.coupling(number).state() }
 
 test "only the breakaway parts its train" {
-  scene = each(Scene.hills, Scene.bounce, Scene.starting, Scene.echo, Scene.runaway)
+  scene = each(Scene.hills, Scene.bounce, Scene.starting, Scene.echo, Scene.runaway, Scene.braking)
   var railway = open(scene)
   railway.run(20_000)
   expect not railway.recorder.has_seen_parting
@@ -51,6 +51,17 @@ test "the breakaway's engine is torn off, reaches the buffers and comes back" {
   railway.run(15_000)
   expect railway.partings() == []
 }
+
+test "the braking train is moving, and its slack runs in until it stands bunched" {
+  var railway = open(:braking)
+  expect railway.train.vehicles.all(it => it.speed < 0) and railway.lever == :train
+  expect railway.train.couplings().count(it => it.state() == :bunched) < 3
+  railway.run(3000)
+  expect railway.train.vehicles.all(it => it.speed == 0)
+  expect railway.train.couplings().all(it => it.state() == :bunched)
+}
+
+test "no scene sets a handbrake" { expect layout(each(Scene.all)).handbrakes.is_empty() }
 
 // These figures were taken before the train had brakes.
 test "a train that's never braked moves just as it always has, to the nanometer" {

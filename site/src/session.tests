@@ -131,7 +131,7 @@ test "both pictures and the chart show what the train is doing, in all four stat
   set_time_limit(120s)
   tab = open_page()
   var seen = Set<State>()
-  for scene in [Scene.hills, Scene.starting, Scene.snatch] {
+  for scene in [Scene.hills, Scene.starting, Scene.snatch, Scene.braking] {
     tab.click(scene.title)
     var twin = scenes.open(scene)
     for gap in [100ms, 200ms, 900ms] {

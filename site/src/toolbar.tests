@@ -73,6 +73,7 @@ test "each scene brings its own train and caption, whatever was chosen before" {
   for (title, wagons, words) in [
     ("Starting freight", 60, "one at a time"),
     ("Run-in", 24, "slack runs in"),
+    ("Braking", 30, "The air reaches"),
   ] {
     tab.click(title)
     wait(200ms)
