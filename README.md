@@ -33,8 +33,8 @@ are experimental, and this one has only been tried in Chromium.
   come back with their loads and handbrakes, until you open another railway or reload. A mouse can
   sweep over the wagons' tiles, and a finger on them scrolls the page.
 - **Read the chart.** Each row is a coupling. Red is a pull, blue is a push, and a slanting streak is
-  a jolt on its way. Slow helps you to follow one, and Sound lets you hear it. A row is shaded behind
-  the ink while the wagon of that number is braked.
+  a jolt on its way. Slow helps you to follow one, and Sound lets you hear it. A thin dark line runs
+  along a row while the wagon of that number is braked.
 - **Any pull of over 6 N parts a coupling,** even in a train that nobody has touched. That breaks the
   air pipe, so the brakes come on from there back, whatever the lever says. It latches again when its
   halves are pushed together.

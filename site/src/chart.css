@@ -1,4 +1,4 @@
-section { display: grid; align-content: space-between; --wash: color-mix(in srgb, var(--brake) 45%, transparent) }
+section { display: grid; align-content: space-between }
 
 header, footer {
   display: flex;
@@ -15,7 +15,7 @@ footer b { color: var(--ink) }
 .records { display: flex; flex-wrap: wrap; gap: 2px 16px }
 
 .key { display: flex; flex-wrap: wrap; gap: 0 12px; font-size: 0.8rem }
-.swatch { display: inline-block; width: 16px; height: 10px; background: var(--wash) }
+.swatch { display: inline-block; width: 16px; height: 2px; background: var(--ink); vertical-align: 3px }
 
 .tally { display: flex; flex-wrap: wrap; gap: 0 12px; margin: 0; padding: 0 }
 .tally li { display: block; white-space: nowrap }
@@ -29,11 +29,12 @@ text { fill: var(--muted-foreground); font-size: 11px }
 .chosen { fill: var(--ink) }
 
 /* Smoothed edges would leave a pale seam between one stroke and the next. */
-.ink, .braking { shape-rendering: crispEdges }
-.braking { stroke: var(--wash) }
-.ink { stroke: var(--state) }
+.ink { stroke: var(--state); shape-rendering: crispEdges }
 .ink[data-shade="0"] { stroke-opacity: 0.13 }
 .ink[data-shade="1"] { stroke-opacity: 0.32 }
 .ink[data-shade="2"] { stroke-opacity: 0.65 }
 .ink[data-shade="4"] { stroke: color-mix(in srgb, var(--state) 65%, black) }
 .ink[data-state="parted"] { stroke-opacity: 1 }
+
+/* A row is 1 high. */
+.braking { stroke: var(--ink); stroke-opacity: 0.8; stroke-width: 0.22 }

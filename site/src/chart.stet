@@ -119,15 +119,16 @@ view Paper() {
 }
 
 view Strokes(sheet: Sheet) {
-  // The brakes come first, so that the ink lies over them.
+  for ink, path in paths(sheet) key ink {
+    <path class="ink" data-state={ink.state.name} data-shade={ink.shade} d={path}/>
+  }
+
+  // A brake's line is thin, and lies over the ink, so that neither hides the other.
   if not sheet.brakings.is_empty() {
     <path
       class="braking"
       d={sheet.brakings.map(it => line(sheet, it.wagon, it.from, it.to)).join("")}
     />
-  }
-  for ink, path in paths(sheet) key ink {
-    <path class="ink" data-state={ink.state.name} data-shade={ink.shade} d={path}/>
   }
 }
 

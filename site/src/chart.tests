@@ -40,7 +40,7 @@ test "a nudge into the train is the hardest push, until Reset" {
 }
 
 // The air reaches wagons 1 and 3 after 50 and 150 ms, which are in the samples from 40 and 140.
-test "each wagon's row is shaded from when its brake came on, and the key says so" {
+test "each wagon's row has a line from when its brake came on, and the key says so" {
   tab = open_level_train(wagons: 3)
   tab.click("Pause")
   tab.type("Chosen wagon", "2")
@@ -52,6 +52,13 @@ test "each wagon's row is shaded from when its brake came on, and the key says s
   expect numbers(tab, ".paper g:first-child .braking", "d")
     == [0.0, 2.0, 500.0, 40.0, 1.0, 500.0, 140.0, 3.0, 500.0]
   expect tab.texts(css("#braking-key")) == ["wagon braked"]
+}
+
+test "a parted wagon's brake shows over the solid ink of its row" {
+  tab = open_level_train(wagons: 3)
+  tab.click("Snatch")
+  wait(800ms)
+  expect numbers(tab, ".paper g:first-child [data-state=parted] ~ .braking", "d")[1] == 3.0
 }
 
 test "the paper scrolls left by a second each second" {

@@ -107,7 +107,7 @@ fn expect_sheet(tab: BrowserTab, index: Int, sheet: Sheet, now: Int) {
   if sheet.brakings.is_empty() {
     expect tab.count(css("{drawn} .braking")) == 0
   } else {
-    expect numbers(tab, "{drawn} .braking:first-child", "d") == sheet.brakings.flat_map(it => [
+    expect numbers(tab, "{drawn} .braking:last-child", "d") == sheet.brakings.flat_map(it => [
       F64(it.from - sheet.start),
       F64(it.wagon),
       F64(it.to - sheet.start),
