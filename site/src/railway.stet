@@ -73,7 +73,9 @@ pub fn Railway.new(take layout: Layout) -> Railway {
 
   // The handbrakes hold from the first moment, and no other brake is on.
   claim before Train.step(brakes: brakes) {
-    every n in 0..brakes.size { brakes[n] == if (old layout).handbrakes.has(n) { :hand } else { :off } }
+    every n in 0..brakes.size {
+      brakes[n] == if (old layout).handbrakes.has(n) { :hand } else { :off }
+    }
   }
 
   var train = Train(layout.loads, layout.play, layout.middle, is_closed_up: layout.is_closed_up)
@@ -83,7 +85,12 @@ pub fn Railway.new(take layout: Layout) -> Railway {
 
 // Eases a new train down onto the hills. If it were simply let go, it would rattle for a long time.
 fn settle(edit train: Train, layout: Layout) {
-  brakes = List.filled_by(train.vehicles.size, n => if layout.handbrakes.has(n) { Brake.hand } else { :off })
+  brakes = List.filled_by(train.vehicles.size, n => if layout.handbrakes.has(n) {
+    Brake.hand
+  } else {
+    :off
+  })
+
   for damping in [400, 400, 400, 200, 50] {
     for _ in 0..1000 {
       train.step(layout.track, [], brakes)
@@ -110,6 +117,9 @@ pub fn Railway.run(edit self, milliseconds: Int, hand: Hand? = none) {
   claim if milliseconds == 1 {
     @throttle == if is_blocked(@train, old @throttle) { :off } else { old @throttle }
   }
+
+  // Each vehicle is held back by just the brake that it's shown to have.
+  claim before Train.step(brakes: brakes) { milliseconds > 1 or brakes == (old self).brakes() }
 
   // The air goes on by a millisecond too, from where the lever and the couplings were.
   claim if milliseconds == 1 {
@@ -160,7 +170,10 @@ pub fn Railway.brakes(self) -> List<Brake> {
 }
 
 fn Railway.brake(self, number: Int) -> Brake {
-  if number == 0 { return if @lever == :off { :off } else { :engine } }
+  if number == 0 {
+    return if @lever == :off { :off } else { :engine }
+  }
+
   if @layout.handbrakes.has(number) { return :hand }
   if @pipe.is_on(number) { :air } else { :off }
 }

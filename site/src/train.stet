@@ -161,6 +161,8 @@ pub fn Train.step(edit self, track: Track, drives: [Drive], brakes: [Brake]) {
   speeds = List.filled_by(@vehicles.size, n => @next_speed(n, track, drives, brakes[n]))
   @advance(speeds)
   for n, speed in speeds { @vehicles[n].speed = speed }
+  prove momentum(@vehicles)
+    == range_list(0, @vehicles.size).sum(n => @vehicles[n].body.grams() * speeds[n])
   @collide()
   for n in 1..=@wagon_count() {
     // The couplings that are done bear their load.
