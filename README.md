@@ -10,6 +10,10 @@ are experimental, and this one has only been tried in Chromium.
 
 ## Open questions
 
+- **Should a nudge be able to part a train that stands stalled against its brakes?** It can, since
+  brakes let a standing train hold a strain, and any pull of over 6 N parts a coupling. Hang 35 coal
+  wagons down a hill from 25 handbrakes and open the throttle: it stands with 3.5 N in its couplings,
+  and a nudge parts it. Only a softer nudge or stronger couplings would stop that.
 - **Should Release all reach the wagons that are cut off?** It doesn't, just as Load all doesn't, so
   they come back with their handbrakes as they were.
 
@@ -45,7 +49,8 @@ the same train back at its start, and Copy link shares it. The browser's Back un
 scene in the same way. Nothing else is saved. A link whose track is too steep is eased to fit.
 
 A train that's stood back at its start has its lever at Off and its air brakes released. Its
-handbrakes stay set, and hold from the first moment.
+handbrakes stay set, and hold from the first moment. The Braking scene then runs its train for four
+seconds unseen, and opens as the lever goes to Train.
 
 The model takes a step each millisecond, in whole numbers. Past its free play a coupling is a lightly
 damped spring, and wagons that squeeze it flat hit each other and go on together. Gravity is about a
@@ -54,8 +59,8 @@ force, whatever the load, that only ever resists its own vehicle's rolling.
 
 ## The rules
 
-These are **proved**, in site/src/coupling.stet, vehicle.stet, train.stet, track.stet, railway.stet
-and recorder.stet.
+These are **proved**, in site/src/coupling.stet, vehicle.stet, train.stet, track.stet, pipe.stet,
+railway.stet and recorder.stet.
 
 - **Wagons keep their order.** Each is wholly behind the one ahead of it on the track, whatever is
   done to the train, and their loads are always the layout's, in the same order.
@@ -77,8 +82,23 @@ and recorder.stet.
 - The throttle shuts itself off just when the engine, or a wagon that's still coupled to it, is on
   the buffer stop that it's driving toward. That's proved for each single millisecond.
 - A vehicle with no force on it picks up speed only downhill or away from a buffer stop. Clear of
-  the stops, forces and gravity act on it by Newton's law, on any slope, give or take friction.
-- The recorder's hardest pull is the greatest that it has been shown, and it misses no parting.
+  the stops, forces and gravity act on it by Newton's law, on any slope, give or take friction and
+  its brake.
+- **A brake only resists.** Beside the same vehicle rolling free under the same forces, a braked one
+  goes the same way and no faster, or stands. Unless it stands, it's slower by just what 1 N, 0.1 N or
+  0.3 N takes from its weight, rounded down to a thousandth of a millimeter a second. Clear of the
+  buffer stops, a standing vehicle picks up no speed until the other forces overcome its brake and
+  friction. The speed that a vehicle's forces give it depends on no brake but its own.
+- **Which brake is on.** The engine's is on just when the lever isn't at Off. A wagon has its
+  handbrake on if that's set, and otherwise its air brake, just when the pipe says so.
+- **The air takes 50 ms a wagon.** A wagon's air brake will be on in 50 ms just if the coupling ahead
+  is parted now, or the air brake ahead is on, or it's wagon 1 and the lever is at Train. Nothing
+  that's on its way is lost. That, and that the train feels just those brakes, is proved for each
+  single millisecond. Time never moves the lever or a handbrake.
+- A new railway has its lever at Off and no air on its way, and is eased onto the hills with its
+  handbrakes on. Setting one changes no other, and nothing of the train, the air or the lever.
+- The recorder's hardest pull and push are the greatest that it has been shown, and it misses no
+  parting.
 - A post of the track goes to the height that it's given, and is never more than 350 mm above or
   below its neighbor. The others move only as far as they must. Between two posts the track never
   slopes against them, and it's level if they are.
@@ -90,21 +110,28 @@ a slope is. That each millisecond takes one step, which the recorder is then sho
 
 These are **only tested**.
 
-- **Each coupling is shown in its state.** The page is run beside a second railway, in three scenes,
-  and both pictures, the chart and the tally have to agree with it. The four marks' shapes are
-  measured in Chromium. Their colors are read from the style sheets, and not from the screen.
-- **Energy isn't gained** by a train that's left to roll, on hills, at the buffer stops, as its
+- **Each coupling is shown in its state, and each brake that's on is marked.** The page is run beside
+  a second railway, in four scenes, and both pictures, the chart and the tally have to agree with it.
+  The marks' shapes are measured in Chromium. The couplings' colors are read from the style sheets,
+  and not from the screen.
+- **A train that's never braked moves as it did before there were brakes,** to the nanometer, after
+  ten seconds of five scenes.
+- Trains stop, stall, hang on a hill without creeping, and brake themselves on parting, as in
+  site/src/brakes.tests.
+- **Energy isn't gained** by a train that's left to roll, braked or not, on hills, at the buffer stops, as its
   wagons hit each other, or as it parts and latches. That's checked after each step for 8 to 10
   seconds. Since time goes in steps, it may waver by a third of a percent of the most energy of
   motion that the train has had, plus 10 nJ for rounding.
 - **One nudge doesn't part a standing train** in the three seconds that follow, and a new train is
-  whole. The nearest case known is sixty coal wagons over the highest hump, at under 5.3 N. That isn't
-  promised for a train that's moving: one that runs down a hill can part with no nudge at all.
+  whole, with or without brakes. The nearest case known is sixty coal wagons over the highest hump, at
+  under 5.3 N. That isn't promised for a train that's moving, or one that the engine or a hand has
+  strained against its brakes.
 - The motion is believable: bumps travel and echo, momentum is passed along, and a train stretches on
   a hump and bunches in a dip.
 - Once the close-up has caught up with the chosen wagon, that and its couplings' words are inside the
   picture, on any track.
-- Each 20 ms of the chart has the ink of its strongest force.
+- Each 20 ms of the chart has the ink of its strongest force, and a line if the wagon was braked in
+  any part of it.
 - Dragging, bending, loading, the buttons, the keys and links do what they say, and a drag that's
   interrupted lets go.
 - Each kind of change outlasts a reload, and the browser's Back and Forward undo and redo it.
@@ -116,7 +143,7 @@ The sound is run by a test, but nobody has listened to it.
 
 | In site/src | Files |
 |-|-|
-| The rules, with no vars or views | coupling, track, vehicle, train, recorder, railway, scenes, link |
+| The rules, with no vars or views | coupling, track, vehicle, train, pipe, recorder, railway, scenes, link |
 | Geometry | rail, camera, grip, plan |
 | State | session, address, screen, keys, sound, sharing |
 | Views | app, closeup, scenery, stock, overview, posts, mark, band, chart, toolbar, yard, guide |

@@ -74,6 +74,52 @@ test "any train is set up whole, and if it's standing, a nudge doesn't part it" 
   }
 }
 
+test "a train with any brakes is set up whole too, and if it's standing, a nudge doesn't part it" (
+  bends: List<(Post, Height)>,
+  pattern: FewLoads,
+  length: Length,
+  play: Play,
+  middle: Distance,
+  braked: (u8, u8),
+  lever: Lever,
+  at: u8,
+  direction: Direction,
+) {
+  set_time_limit(120s)
+  loads = List.filled_by(length, index => pattern[index % pattern.size])
+  handbrakes = Set.of(List.filled_by(braked.1, n => (braked.0 + n) % length + 1))
+  var layout = Layout { track: Track.level(), loads, play, middle, handbrakes }
+  for (post, height) in bends { layout.track.bend(post, height) }
+
+  var railway = Railway(layout)
+  expect railway.partings() == []
+  if is_standing(railway) {
+    railway.lever = lever
+    railway.run(50 * length)
+    _ = pull_of_nudge(railway, Int(at) % (length + 1), direction)
+  }
+}
+
+// The coal that hangs down the hill pulls with 1.5 N, and the stalled engine adds 2 N to that. The
+// README has this as an open question.
+test "a nudge doesn't part a train that hangs from its handbrakes, unless the engine is pulling too" {
+  (throttle, is_parted) = each((Throttle.off, false), (Throttle.ahead, true))
+  var railway = Railway(Layout {
+    track: Track.through([0, 0, 0, 0, 300, 650, 1000, 1000, 1000, 1000, 1000]),
+    loads: List.filled(60, Cargo.coal),
+    play: 16,
+    middle: 5500,
+    handbrakes: Set.of(List.filled_by(25, n => 36 + n)),
+  })
+
+  railway.throttle = throttle
+  railway.run(15_000)
+  expect is_standing(railway) and not railway.recorder.has_seen_parting
+  railway.nudge(30, :left)
+  railway.run(3000)
+  expect railway.recorder.has_seen_parting == is_parted
+}
+
 test "the longest and heaviest train starts without parting" {
   loads = List.filled(60, Cargo.coal)
   var railway =
