@@ -28,8 +28,8 @@ are experimental, and this one has only been tried in Chromium.
   reach each wagon from the one ahead, and so does a release. The lever and the throttle don't
   change each other.
 - **Set the chosen wagon's handbrake** with Handbrake, or H. It resists at once with 0.3 N, in place
-  of that wagon's air brake, and the air still goes past it. The engine has none. No brake's control
-  ends a pause.
+  of that wagon's air brake, and the air still goes past it. The engine has none. The button
+  beside it releases them all. No brake's control ends a pause.
 - **Bend the track** by the knobs under it, with a pointer or the arrow keys. Up and down move a post
   by 50 mm, and left and right by 10.
 - **Make up the train** from 1 to 60 wagons, with four loads and 0 to 16 mm of free play. Changing
@@ -46,7 +46,8 @@ are experimental, and this one has only been tried in Chromium.
 The seven scenes along the top each show one thing that slack does, and replace the track and the
 train. The address keeps the track, the loads, the handbrakes and the free play, so a reload stands
 the same train back at its start, and Copy link shares it. The browser's Back undoes a change or a
-scene in the same way. Nothing else is saved. A link whose track is too steep is eased to fit.
+scene in the same way. Nothing else is saved. A link whose track is too steep is eased to fit, and a
+capital letter in its loads is a wagon with its handbrake set.
 
 A train that's stood back at its start has its lever at Off and its air brakes released. Its
 handbrakes stay set, and hold from the first moment. The Braking scene then runs its train for four
