@@ -10,12 +10,13 @@ are experimental, and this one has only been tried in Chromium.
 
 ## Open questions
 
-- **Should a nudge be able to part a train that stands stalled against its brakes?** It can, since
-  brakes let a standing train hold a strain, and any pull of over 6 N parts a coupling. Hang 35 coal
-  wagons down a hill from 25 handbrakes and open the throttle: it stands with 3.5 N in its couplings,
-  and a nudge parts it. Only a softer nudge or stronger couplings would stop that.
-- **Should Release all reach the wagons that are cut off?** It doesn't, just as Load all doesn't, so
-  they come back with their handbrakes as they were.
+- **Should a coupling that's uncoupled while it's bunched be shown as parted at once?** It's shown
+  as bunched until the pressure comes off, since a parted coupling passes no force, and those wagons
+  would run into each other. It can't pull, its air pipe is broken, and the caption says that it's
+  uncoupled.
+- **Should a rattle couple up what has just been uncoupled?** It doesn't, until the halves have once
+  been 10 mm clear. If any bump did, Uncouple would often undo itself on a moving train, or on one
+  whose brakes are coming off.
 
 ## How to play
 
@@ -29,7 +30,17 @@ are experimental, and this one has only been tried in Chromium.
   change each other.
 - **Set the chosen wagon's handbrake** with Handbrake, or H. It resists at once with 0.3 N, in place
   of that wagon's air brake, and the air still goes past it. The engine has none. The button
-  beside it releases them all. No brake's control ends a pause.
+  beside it releases them all, apart from those of wagons that the Wagons slider has cut off. No
+  brake's control ends a pause.
+- **Uncouple the chosen wagon** from the one ahead with Uncouple, or U, standing or moving, and in
+  as many places as you like. The engine can then draw the front part away. That coupling is parted,
+  and the air pipe is broken there, but Hardest pull keeps its figure. Uncouple moves nothing, ends
+  no pause and changes no other control. It's disabled for the engine, and for a wagon that's
+  already parted or uncoupled.
+- **Couple up again** by bringing the two parts back together. Until an uncoupled coupling has been
+  drawn 10 mm past its free play, its pin stays lifted: it never pulls, it's bunched whenever the two
+  parts press on each other, and their own jostling doesn't couple them up. Pushing its parted halves
+  together with the engine or a hand does, unless that push was already going on when you uncoupled.
 - **Bend the track** by the knobs under it, with a pointer or the arrow keys. Up and down move a post
   by 50 mm, and left and right by 10.
 - **Make up the train** from 1 to 60 wagons, with four loads and 0 to 16 mm of free play. Changing
@@ -41,7 +52,7 @@ are experimental, and this one has only been tried in Chromium.
   along a row while the wagon of that number is braked.
 - **Any pull of over 6 N parts a coupling,** even in a train that nobody has touched. That breaks the
   air pipe, so the brakes come on from there back, whatever the lever says. It latches again when its
-  halves are pushed together.
+  halves are pushed together. A nudge may part a train that has been strained against its brakes.
 
 The seven scenes along the top each show one thing that slack does, and replace the track and the
 train. The address keeps the track, the loads, the handbrakes and the free play, so a reload stands
@@ -49,9 +60,9 @@ the same train back at its start, and Copy link shares it. The browser's Back un
 scene in the same way. Nothing else is saved. A link whose track is too steep is eased to fit, and a
 capital letter in its loads is a wagon with its handbrake set.
 
-A train that's stood back at its start has its lever at Off and its air brakes released. Its
-handbrakes stay set, and hold from the first moment. The Braking scene then runs its train for four
-seconds unseen, and opens as the lever goes to Train.
+A train that's stood back at its start is whole, with its lever at Off and its air brakes released.
+Its handbrakes stay set, and hold from the first moment. The Braking scene then runs its train for
+four seconds unseen, and opens as the lever goes to Train.
 
 The model takes a step each millisecond, in whole numbers. Past its free play a coupling is a lightly
 damped spring, and wagons that squeeze it flat hit each other and go on together. Gravity is about a

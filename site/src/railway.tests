@@ -100,8 +100,7 @@ test "a train with any brakes is set up whole too, and if it's standing, a nudge
   }
 }
 
-// The coal that hangs down the hill pulls with 1.5 N, and the stalled engine adds 2 N to that. The
-// README has this as an open question.
+// The coal that hangs down the hill pulls with 1.5 N, and the stalled engine adds 2 N to that.
 test "a nudge doesn't part a train that hangs from its handbrakes, unless the engine is pulling too" {
   (throttle, is_parted) = each((Throttle.off, false), (Throttle.ahead, true))
   var railway = Railway(Layout {
