@@ -78,3 +78,15 @@ test "a train that's never braked moves just as it always has, to the nanometer"
   expect railway.train.vehicles.sum(it => it.speed.abs()) == speeds
   expect railway.recorder.hardest_pull == pull
 }
+
+// These were taken before there was an Uncouple button.
+test "a train that's torn apart or braked, but never uncoupled, moves as it always has too" {
+  (scene, positions, engine, pull) = each(
+    (Scene.snatch, 130_713_515_182, 2_728_729_661, 5_107_545),
+    (Scene.braking, 151_548_806_109, 3_530_381_097, 2_786_371),
+  )
+  var railway = open(scene)
+  railway.run(10_000)
+  expect railway.train.vehicles.sum(it => it.position) == positions
+  expect railway.train.vehicles[0].position == engine and railway.recorder.hardest_pull == pull
+}
