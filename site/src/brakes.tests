@@ -57,14 +57,14 @@ test "the engine's brake alone runs the slack in from the front, and is slow to 
 
   expect bunched[..20] == span(1, 20)
   expect 2_500_000 < railway.recorder.hardest_push < 3_500_000
-  expect not is_still(railway) and not railway.recorder.has_seen_parting
+  expect not is_still(railway) and not railway.recorder.has_seen_tear
 }
 
 test "the train's brakes stop it within two and a half seconds, and leave it bunched" {
   var railway = running_train()
   railway.lever = :train
   railway.run(2500)
-  expect is_still(railway) and not railway.recorder.has_seen_parting
+  expect is_still(railway) and not railway.recorder.has_seen_tear
   expect railway.train.couplings().count(it => it.state() == :bunched) >= 20
 }
 

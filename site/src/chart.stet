@@ -67,7 +67,7 @@ view Scale() {
       <span id="hardest">
         "Hardest pull: "
         <b>
-          if session.railway.recorder.has_seen_parting { "too hard" } else { "{newtons(@hardest)}" }
+          if session.railway.recorder.has_seen_tear { "too hard" } else { "{newtons(@hardest)}" }
         </b>
         " (parts above {newtons(coupling.strength)})"
       </span>

@@ -100,7 +100,7 @@ view Coupler(joint: Coupling, ahead: Pose, behind: Pose) {
   live slide = millimeters(joint.extension).clamp(-@leeway, @leeway)
   live half_pitch = millimeters(train.pitch) / 2.0
 
-  if joint.is_parted {
+  if joint.is_parted() {
     <g transform="{placement(ahead)} translate({@half_pitch} 0)">
       <Link x={0.0} leeway={@leeway}/>
       <Tag state={:parted}/>

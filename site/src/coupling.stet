@@ -17,26 +17,31 @@ pub type Play = Int where 0 <= it <= max_play
 
 pub type State = stretched | slack | bunched | parted
 
+// Whether a coupling's halves are joined, and if they aren't, why not.
+pub type Latch = coupled | torn
+
 pub data Coupling {
   // How far it's drawn out from the middle of its free play. It's negative when it's pushed in.
   extension: Int,
   // How fast the extension is growing.
   speed: Int = 0,
   play: Play,
-  is_parted: Bool = false,
+  latch: Latch = :coupled,
 }
 
 // How far a coupling can go each way from the middle before it bites.
 pub fn leeway(play: Play) -> Int { play * millimeter / 2 }
 
+pub fn Coupling.is_parted(self) -> Bool { @latch == :torn }
+
 pub fn Coupling.state(self) -> State {
   // These four conditions never overlap, and leave nothing out.
-  claim (result == :parted) == @is_parted
-  claim (result == :stretched) == (not @is_parted and 2 * @extension > @play * millimeter)
-  claim (result == :bunched) == (not @is_parted and -2 * @extension > @play * millimeter)
-  claim (result == :slack) == (not @is_parted and is_within_play(self))
+  claim (result == :parted) == @is_parted()
+  claim (result == :stretched) == (not @is_parted() and 2 * @extension > @play * millimeter)
+  claim (result == :bunched) == (not @is_parted() and -2 * @extension > @play * millimeter)
+  claim (result == :slack) == (not @is_parted() and is_within_play(self))
 
-  if @is_parted { return :parted }
+  if @is_parted() { return :parted }
   if @extension > leeway(@play) { return :stretched }
   if @extension < -leeway(@play) { return :bunched }
   :slack
@@ -48,7 +53,7 @@ pub spec fn is_within_play(coupling: Coupling) -> Bool {
 
 // The force that draws the two vehicles together. It's negative if it pushes them apart.
 pub fn Coupling.force(self) -> Int {
-  claim if is_within_play(self) or @is_parted { result == 0 }
+  claim if is_within_play(self) or @is_parted() { result == 0 }
   claim if result > 0 { @state() == :stretched }
   claim if result < 0 { @state() == :bunched }
 
@@ -69,7 +74,7 @@ pub fn Coupling.force(self) -> Int {
 }
 
 spec fn held_still(coupling: Coupling) -> Int {
-  if coupling.is_parted or is_within_play(coupling) { return 0 }
+  if coupling.is_parted() or is_within_play(coupling) { return 0 }
   reach = coupling.play * millimeter / 2
   (coupling.extension + if coupling.extension > 0 { -reach } else { reach }) / 2
 }
@@ -77,21 +82,30 @@ spec fn held_still(coupling: Coupling) -> Int {
 // The damping is light, so that a bump can run the length of the train and come back.
 fn spring(travel: Int, speed: Int) -> Int { travel / 2 + speed / 8 }
 
-// Whether it will be parted a moment from now. A hard pull parts it, and like a knuckle coupler it
+// How it will be latched a moment from now. A hard pull tears it, and like a knuckle coupler it
 // latches again when its halves are pushed together.
-pub fn Coupling.will_be_parted(self) -> Bool {
+pub fn Coupling.next_latch(self) -> Latch {
   // Only a stretched coupling ever gives way.
-  claim if result { @state() is :stretched | :parted }
+  claim if result == :torn { @state() is :stretched | :parted }
 
   // A whole coupling holds up to 6 N, and no more. The figure is written out, so that a slip in
   // `strength` can't change this too.
-  claim if not @is_parted { result == (@force() > 6_000_000) }
+  claim if @latch == :coupled {
+    result == if @force() > 6_000_000 { :torn } else { :coupled }
+  }
 
   // Parted halves latch as soon as they're back at the middle of the free play, and no sooner.
-  claim if @is_parted { result == (@extension > 0) }
+  claim if @latch == :torn {
+    result == if @extension > 0 { @latch } else { :coupled }
+  }
 
   // Latching never snatches: the coupling that it makes isn't pulling.
-  claim if @is_parted and not result { Coupling { ..self, is_parted: false }.force() <= 0 }
+  claim if @latch != :coupled and result == :coupled {
+    Coupling { ..self, latch: :coupled }.force() <= 0
+  }
 
-  if @is_parted { @extension > 0 } else { @force() > strength }
+  match @latch {
+    :coupled => if @force() > strength { :torn } else { :coupled }
+    :torn => if @extension > 0 { @latch } else { :coupled }
+  }
 }

@@ -22,12 +22,12 @@ test "a coupling that's springing back doesn't stick" {
 }
 
 test "a pull of over six newtons parts it, and no push does" {
-  expect not drawn_out(17 * millimeter).will_be_parted()
-  expect drawn_out(17 * millimeter + 2).will_be_parted()
-  expect not drawn_out(-28 * millimeter).will_be_parted()
+  expect drawn_out(17 * millimeter).next_latch() == :coupled
+  expect drawn_out(17 * millimeter + 2).next_latch() == :torn
+  expect drawn_out(-28 * millimeter).next_latch() == :coupled
 }
 
 test "parted halves latch when they meet" {
-  expect Coupling { extension: 1, play: 10, is_parted: true }.will_be_parted()
-  expect not Coupling { extension: 0, play: 10, is_parted: true }.will_be_parted()
+  expect Coupling { extension: 1, play: 10, latch: :torn }.next_latch() == :torn
+  expect Coupling { extension: 0, play: 10, latch: :torn }.next_latch() == :coupled
 }

@@ -45,7 +45,7 @@ fn stored(train: Train, heights: [F64]) -> F64 {
 
   for joint in train.couplings() {
     travel = F64(joint.extension - joint.speed / 2).abs() / 1e9 - F64(joint.play) / 2000.0
-    if not joint.is_parted { sum += in_spring(coupling_stiffness, travel) }
+    if not joint.is_parted() { sum += in_spring(coupling_stiffness, travel) }
   }
 
   sum
@@ -70,7 +70,7 @@ fn coast(take train: Train, on: Track, milliseconds: Int, pattern: [Brake] = [:o
     // wagons is a third of a percent of their motion.
     expect energy - least <= most_motion / 300.0 + rounding
 
-    now_parted = train.couplings().count(it => it.is_parted)
+    now_parted = train.couplings().count(it => it.is_parted())
     if now_parted > partings { events.add(:parting) }
     if now_parted < partings { events.add(:latching) }
     partings = now_parted

@@ -123,14 +123,14 @@ pub fn Railway.run(edit self, milliseconds: Int, hand: Hand? = none) {
 
   // The air goes on by a millisecond too, from where the lever and the couplings were.
   claim if milliseconds == 1 {
-    pipe.follows(@pipe, old @pipe, @lever == :train, old @train.parted)
+    pipe.follows(@pipe, old @pipe, @lever == :train, old @train.breaks())
   }
 
   for done in 0..milliseconds {
     invariant if done == 0 { @throttle == old @throttle }
 
     brakes = @brakes()
-    @pipe.step(@lever == :train, @train.parted)
+    @pipe.step(@lever == :train, @train.breaks())
     @train.step(@layout.track, @drives(hand), brakes)
     @recorder.observe(@train.couplings(), brakes[1..])
     if @has_arrived() { @throttle = :off }
@@ -141,7 +141,7 @@ spec fn is_blocked(train: Train, throttle: Throttle) -> Bool {
   any n in 0..train.vehicles.size {
     squeeze = train.vehicles[n].buffer_squeeze()
     ((throttle == :ahead and squeeze > 0) or (throttle == :back and squeeze < 0))
-      and every joint in 1..=n { not train.coupling(joint).is_parted }
+      and every joint in 1..=n { not train.coupling(joint).is_parted() }
   }
 }
 
@@ -247,5 +247,5 @@ pub fn Railway.partings(self) -> List<Int> {
 
   numbers = List.filled_by(@train.wagon_count(), index => index + 1)
   prove every n in 1..=@train.wagon_count() { numbers[n - 1] == n and numbers.has(n) }
-  numbers.filter(number => @train.coupling(number).is_parted)
+  numbers.filter(number => @train.coupling(number).is_parted())
 }

@@ -10,18 +10,18 @@ test "a snatch parts a standing train, and a nudge doesn't" (loads: FewLoads, pl
   var snatched = copy nudged
   nudged.nudge(number, if at < 128 { :left } else { :right })
   nudged.run(500)
-  expect not nudged.recorder.has_seen_parting
+  expect not nudged.recorder.has_seen_tear
 
   snatched.snatch(number)
   snatched.run(25)
-  expect snatched.partings() != [] and snatched.recorder.has_seen_parting
+  expect snatched.partings() != [] and snatched.recorder.has_seen_tear
 }
 
 // Nudges a copy of a railway, and returns the hardest pull while the bump runs through it.
 fn pull_of_nudge(take railway: Railway, number: Int, direction: Direction) -> Int {
   railway.nudge(number, direction)
   railway.run(3000)
-  expect not railway.recorder.has_seen_parting
+  expect not railway.recorder.has_seen_tear
   railway.recorder.hardest_pull
 }
 
@@ -113,10 +113,10 @@ test "a nudge doesn't part a train that hangs from its handbrakes, unless the en
 
   railway.throttle = throttle
   railway.run(15_000)
-  expect is_standing(railway) and not railway.recorder.has_seen_parting
+  expect is_standing(railway) and not railway.recorder.has_seen_tear
   railway.nudge(30, :left)
   railway.run(3000)
-  expect railway.recorder.has_seen_parting == is_parted
+  expect railway.recorder.has_seen_tear == is_parted
 }
 
 test "the longest and heaviest train starts without parting" {
@@ -126,7 +126,7 @@ test "the longest and heaviest train starts without parting" {
   railway.throttle = :ahead
   railway.run(9000)
   expect railway.train.vehicles[60].speed < 0
-  expect not railway.recorder.has_seen_parting
+  expect not railway.recorder.has_seen_tear
 }
 
 test "the engine shuts off at the buffer stop, and can back away from it" {

@@ -51,7 +51,7 @@ pub type Recorder {
   pub readonly bangs: List<Bang> = [],
   pub readonly hardest_pull: Int = 0,
   pub readonly hardest_push: Int = 0,
-  pub readonly has_seen_parting: Bool = false,
+  pub readonly has_seen_tear: Bool = false,
   pens: List<Pen>,
 }
 
@@ -70,10 +70,10 @@ pub fn Recorder.loudest_after(self, time: Int) -> Bang? {
 pub fn Recorder.observe(edit self, couplings: [Coupling], brakes: [Brake]) {
   require couplings.size == @pens.size and brakes.size == @pens.size
 
-  // No pull, push or parting is missed, however brief, and none is made up.
+  // No pull, push or tear is missed, however brief, and none is made up.
   claim is_hardest(@hardest_pull, old @hardest_pull, couplings, 1)
   claim is_hardest(@hardest_push, old @hardest_push, couplings, -1)
-  claim @has_seen_parting == (old @has_seen_parting or couplings.any(it => it.is_parted))
+  claim @has_seen_tear == (old @has_seen_tear or couplings.any(it => it.latch == :torn))
 
   @time += 1
   for index, coupling in couplings { @follow(index, coupling, brakes[index]) }
@@ -96,7 +96,7 @@ fn Recorder.follow(edit self, index: Int, coupling: Coupling, brake: Brake) {
 
   @hardest_pull = max(@hardest_pull, force)
   @hardest_push = max(@hardest_push, -force)
-  if state == :parted { @has_seen_parting = true }
+  if coupling.latch == :torn { @has_seen_tear = true }
   edit pen = @pens[index]
   pen.state = state
   if force.abs() > pen.peak.abs() { pen.peak = force }

@@ -6,7 +6,7 @@ test "only the breakaway parts its train" {
   scene = each(Scene.hills, Scene.bounce, Scene.starting, Scene.echo, Scene.runaway, Scene.braking)
   var railway = open(scene)
   railway.run(20_000)
-  expect not railway.recorder.has_seen_parting
+  expect not railway.recorder.has_seen_tear
 }
 
 test "over the hills, the train is stretched on the humps and bunched in the dips" {

@@ -79,7 +79,7 @@ fn expect_coupler(tab: BrowserTab, number: Int, joint: Coupling, ahead: Pose, be
   link = "{near} .loop rect"
   play = F64(joint.play)
   expect (numbers(tab, link, "width")[0] - numbers(tab, link, "height")[0]).is_near(play, 1e-6)
-  if joint.is_parted {
+  if joint.is_parted() {
     expect is_drawn_at(tab, "{near} > :first-child", ahead)
       and is_drawn_at(tab, "{near} > :last-child", behind)
     return

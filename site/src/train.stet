@@ -2,7 +2,7 @@
 //
 // The engine is vehicle 0, at the left, and the wagons are numbered from 1 behind it. Coupling n
 // joins wagon n to the vehicle ahead of it.
-import ./coupling { Coupling, Play, millimeter }
+import ./coupling { Coupling, Latch, Play, millimeter }
 import ./track { Distance, Track }
 import ./vehicle { Brake, Cargo, Drive, Vehicle }
 
@@ -17,10 +17,10 @@ pub type Loads = List<Cargo> where 1 <= it.size <= max_wagons
 pub type Train {
   pub readonly vehicles: List<Vehicle>,
   pub readonly play: Play,
-  // Whether each coupling has parted, beginning with coupling 1.
-  pub readonly parted: List<Bool>,
+  // These begin with coupling 1.
+  pub readonly latches: List<Latch>,
 }
-  claim 2 <= @vehicles.size <= max_wagons + 1 and @parted.size == @vehicles.size - 1
+  claim 2 <= @vehicles.size <= max_wagons + 1 and @latches.size == @vehicles.size - 1
   // Each vehicle is wholly to the right of the one before it.
   claim every n in 1..@vehicles.size {
     @vehicles[n - 1].position + vehicle.length <= @vehicles[n].position
@@ -45,7 +45,7 @@ pub fn Train.new(loads: Loads, play: Play, middle: Distance, is_closed_up: Bool 
     }
   })
 
-  Train { vehicles, play, parted: List.filled(loads.size, false) }
+  Train { vehicles, play, latches: List.filled(loads.size, Latch.coupled) }
 }
 
 // Whether it's an engine and then a wagon for each of these loads, in this order.
@@ -60,7 +60,7 @@ pub fn Train.wagon_count(self) -> Int { @vehicles.size - 1 }
 pub fn Train.coupling(self, number: Int) -> Coupling {
   require 1 <= number <= @wagon_count()
 
-  claim result.is_parted == @parted[number - 1] and result.play == @play
+  claim result.latch == @latches[number - 1] and result.play == @play
   claim result.extension == @vehicles[number].position - @vehicles[number - 1].position - pitch
   claim result.speed == @vehicles[number].speed - @vehicles[number - 1].speed
 
@@ -70,7 +70,7 @@ pub fn Train.coupling(self, number: Int) -> Coupling {
     extension: behind.position - ahead.position - pitch,
     speed: behind.speed - ahead.speed,
     play: @play,
-    is_parted: @parted[number - 1],
+    latch: @latches[number - 1],
   }
 }
 
@@ -80,6 +80,14 @@ pub fn Train.couplings(self) -> List<Coupling> {
   claim every n in 1..@vehicles.size { result[n - 1] == @coupling(n) }
 
   List.filled_by(@wagon_count(), index => @coupling(index + 1))
+}
+
+// Whether the air pipe is broken at each coupling, beginning with coupling 1.
+pub fn Train.breaks(self) -> List<Bool> {
+  claim result.size == @latches.size
+  claim every index, latch in @latches { result[index] == (latch != :coupled) }
+
+  @latches.map(latch => latch != :coupled)
 }
 
 pub fn Train.load(edit self, wagon: Int, cargo: Cargo) {
@@ -104,7 +112,7 @@ pub fn Train.knock(edit self, number: Int, speed: Int) {
 // Whether two trains differ in no coupling's latch, and in no vehicle but this one.
 pub spec fn is_alike_but_for(one: Train, other: Train, number: Int) -> Bool {
   one.play == other.play
-    and one.parted == other.parted
+    and one.latches == other.latches
     and every n in 0..one.vehicles.size { n == number or one.vehicles[n] == other.vehicles[n] }
 }
 
@@ -156,7 +164,7 @@ pub fn Train.step(edit self, track: Track, drives: [Drive], brakes: [Brake]) {
 
   // A whole coupling parts just if it would now be pulling with over 6 N, and a parted one latches
   // just if its halves have met.
-  claim every n in 1..@vehicles.size { is_latched_rightly(@coupling(n), (old @parted)[n - 1]) }
+  claim every n in 1..@vehicles.size { is_latched_rightly(@coupling(n), (old @latches)[n - 1]) }
 
   speeds = List.filled_by(@vehicles.size, n => @next_speed(n, track, drives, brakes[n]))
   @advance(speeds)
@@ -169,12 +177,14 @@ pub fn Train.step(edit self, track: Track, drives: [Drive], brakes: [Brake]) {
     invariant every done in 1..n { @coupling(done).force() <= coupling.strength }
 
     // Each was judged from its own old latch.
-    invariant every done in 1..n { is_latched_rightly(@coupling(done), (old @parted)[done - 1]) }
+    invariant every done in 1..n {
+      is_latched_rightly(@coupling(done), (old @latches)[done - 1])
+    }
 
     // The rest haven't been touched.
-    invariant every left in n..@vehicles.size { @parted[left - 1] == (old @parted)[left - 1] }
+    invariant every left in n..@vehicles.size { @latches[left - 1] == (old @latches)[left - 1] }
 
-    @parted[n - 1] = @coupling(n).will_be_parted()
+    @latches[n - 1] = @coupling(n).next_latch()
   }
 }
 
@@ -190,9 +200,12 @@ spec fn goes_on_together(vehicles: [Vehicle], number: Int) -> Bool {
     or vehicles[number - 1].speed - vehicles[number].speed < 500
 }
 
-spec fn is_latched_rightly(now: Coupling, was_parted: Bool) -> Bool {
-  whole = Coupling { ..now, is_parted: false }
-  now.is_parted == if was_parted { now.extension > 0 } else { whole.force() > 6_000_000 }
+spec fn is_latched_rightly(now: Coupling, was: Latch) -> Bool {
+  whole = Coupling { ..now, latch: :coupled }
+  match was {
+    :coupled => now.latch == if whole.force() > 6_000_000 { :torn } else { :coupled }
+    :torn => now.latch == if now.extension > 0 { was } else { :coupled }
+  }
 }
 
 fn Train.next_speed(self, number: Int, track: Track, drives: [Drive], brake: Brake) -> Int {
@@ -266,7 +279,10 @@ spec fn is_left_alone(train: Train, number: Int, drives: [Drive]) -> Bool {
 
 // Whether there's no such coupling, or it has parted, or its vehicles are within its free play.
 spec fn is_loose(train: Train, number: Int) -> Bool {
-  if number < 1 or number >= train.vehicles.size or train.parted[number - 1] { return true }
+  if number < 1 or number >= train.vehicles.size or train.coupling(number).is_parted() {
+    return true
+  }
+
   apart = train.vehicles[number].position - train.vehicles[number - 1].position
   -train.play * millimeter <= 2 * (apart - pitch) <= train.play * millimeter
 }
@@ -280,7 +296,7 @@ fn Train.tension(self, number: Int) -> Int {
 fn Train.advance(edit self, speeds: [Int]) {
   require speeds.size == @vehicles.size
 
-  claim @vehicles.size == old @vehicles.size and @play == old @play and @parted == old @parted
+  claim @vehicles.size == old @vehicles.size and @play == old @play and @latches == old @latches
   claim every n in 0..@vehicles.size { has_rolled(old @vehicles, @vehicles, n, speeds[n]) }
 
   for n in 0..speeds.size {
@@ -343,7 +359,7 @@ fn Train.roll(edit self, number: Int, speed: Int) {
 
 // Vehicles that have run into each other go on together, and the ends of the track stop them dead.
 fn Train.collide(edit self) {
-  claim @play == old @play and @parted == old @parted
+  claim @play == old @play and @latches == old @latches
   claim every n in 0..@vehicles.size {
     @vehicles[n] == Vehicle { ..(old @vehicles)[n], speed: @vehicles[n].speed }
   }
