@@ -1,21 +1,8 @@
 // Whole railways under their brakes.
 import ./coupling { State, millimeter, newton }
-import ./helpers { span }
-import ./link
+import ./helpers { braked, level_train, railway_at, span }
 import ./railway { Railway }
 import ./scenes
-
-fn railway_at(code: Str) -> Railway { Railway(link.parse(code) else panic("{code} isn't a link")) }
-
-fn level_train(wagons: Int = 30, middle: Int = 7500) -> Railway {
-  railway_at("0.0.0.0.0.0.0.0.0.0.0-{"c".repeat(wagons)}-14-{middle}-even")
-}
-
-// The numbers of the vehicles whose brakes are on.
-fn braked(railway: Railway) -> List<Int> {
-  brakes = railway.brakes()
-  span(0, brakes.size - 1).filter(n => brakes[n] != :off)
-}
 
 fn is_still(railway: Railway) -> Bool { railway.train.vehicles.all(it => it.speed == 0) }
 

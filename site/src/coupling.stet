@@ -10,6 +10,10 @@ pub const newton = 1_000_000
 // A coupling parts if it's pulled harder than this.
 pub const strength = 6 * newton
 
+// An uncoupled coupling's pin stays lifted until it's drawn this far past its free play. Otherwise
+// it would latch again at once, or at the train's first rattle.
+const clearance = 10 * millimeter
+
 pub const max_play = 16
 
 // How far a coupling slides from one end of its free play to the other, in millimeters.
@@ -18,7 +22,13 @@ pub type Play = Int where 0 <= it <= max_play
 pub type State = stretched | slack | bunched | parted
 
 // Whether a coupling's halves are joined, and if they aren't, why not.
-pub type Latch = coupled | torn
+pub type Latch =
+  | coupled
+  | torn
+  // It has been uncoupled, and hasn't yet been drawn clear. It can still push, but it can't pull.
+  | lifted
+  // It has been uncoupled and drawn clear, and now acts just like a torn one.
+  | clear
 
 pub data Coupling {
   // How far it's drawn out from the middle of its free play. It's negative when it's pushed in.
@@ -32,7 +42,20 @@ pub data Coupling {
 // How far a coupling can go each way from the middle before it bites.
 pub fn leeway(play: Play) -> Int { play * millimeter / 2 }
 
-pub fn Coupling.is_parted(self) -> Bool { @latch == :torn }
+pub fn Coupling.is_parted(self) -> Bool {
+  // One that isn't coupled is parted, unless its pin is lifted and it's pushed past its free play.
+  claim result == (@latch is :torn | :clear or (@latch != :coupled and not is_squeezed(self)))
+
+  match @latch {
+    :coupled => false
+    :lifted => @extension >= -leeway(@play)
+    :torn | :clear => true
+  }
+}
+
+pub spec fn is_squeezed(coupling: Coupling) -> Bool {
+  -2 * coupling.extension > coupling.play * millimeter
+}
 
 pub fn Coupling.state(self) -> State {
   // These four conditions never overlap, and leave nothing out.
@@ -56,6 +79,9 @@ pub fn Coupling.force(self) -> Int {
   claim if is_within_play(self) or @is_parted() { result == 0 }
   claim if result > 0 { @state() == :stretched }
   claim if result < 0 { @state() == :bunched }
+
+  // What has been uncoupled can't be dragged along.
+  claim if @latch != :coupled { result <= 0 }
 
   // Past its free play, a coupling that's held still passes half a newton for each millimeter.
   claim if @speed == 0 and @state() == :stretched { result == (@extension - leeway(@play)) / 2 }
@@ -86,7 +112,7 @@ fn spring(travel: Int, speed: Int) -> Int { travel / 2 + speed / 8 }
 // latches again when its halves are pushed together.
 pub fn Coupling.next_latch(self) -> Latch {
   // Only a stretched coupling ever gives way.
-  claim if result == :torn { @state() is :stretched | :parted }
+  claim if result == :torn { @state() == :stretched or @latch == :torn }
 
   // A whole coupling holds up to 6 N, and no more. The figure is written out, so that a slip in
   // `strength` can't change this too.
@@ -95,8 +121,13 @@ pub fn Coupling.next_latch(self) -> Latch {
   }
 
   // Parted halves latch as soon as they're back at the middle of the free play, and no sooner.
-  claim if @latch == :torn {
+  claim if @latch is :torn | :clear {
     result == if @extension > 0 { @latch } else { :coupled }
+  }
+
+  // A pin stays lifted until it's over 10 mm past the free play.
+  claim if @latch == :lifted {
+    result == if 2 * @extension > (@play + 20) * millimeter { :clear } else { :lifted }
   }
 
   // Latching never snatches: the coupling that it makes isn't pulling.
@@ -106,6 +137,7 @@ pub fn Coupling.next_latch(self) -> Latch {
 
   match @latch {
     :coupled => if @force() > strength { :torn } else { :coupled }
-    :torn => if @extension > 0 { @latch } else { :coupled }
+    :torn | :clear => if @extension > 0 { @latch } else { :coupled }
+    :lifted => if @extension > leeway(@play) + clearance { :clear } else { :lifted }
   }
 }

@@ -31,3 +31,15 @@ test "parted halves latch when they meet" {
   expect Coupling { extension: 1, play: 10, latch: :torn }.next_latch() == :torn
   expect Coupling { extension: 0, play: 10, latch: :torn }.next_latch() == :coupled
 }
+
+test "a lifted pin can push but not pull, and stays lifted until it's 10 mm past the free play" {
+  (extension, state, force, next) = each(
+    (-7_000_000, State.bunched, -newton, Latch.lifted),
+    (-5_000_000, State.parted, 0, Latch.lifted),
+    (0, State.parted, 0, Latch.lifted),
+    (15_000_000, State.parted, 0, Latch.lifted),
+    (15_000_001, State.parted, 0, Latch.clear),
+  )
+  coupling = Coupling { extension, play: 10, latch: :lifted }
+  expect coupling.state() == state and coupling.force() == force and coupling.next_latch() == next
+}

@@ -118,6 +118,26 @@ test "a braked train gains no energy either" (
   _ = coast(train, bent, 8000, pattern: pattern)
 }
 
+test "nor does one that's uncoupled, though its parts run into each other" (
+  bends: List<(Post, Height)>,
+  loads: Loads,
+  play: Play,
+  middle: Distance,
+  at: u8,
+  speed: Knock,
+  cuts: [u8; 3],
+) {
+  set_time_limit(120s)
+  var bent = Track.level()
+  for (post, height) in bends { bent.bend(post, height) }
+
+  var train = Train(loads, play, middle)
+  train.knock(Int(at) % train.vehicles.size, speed)
+  for cut in cuts { train.uncouple(Int(cut) % loads.size + 1) }
+
+  _ = coast(train, bent, 8000)
+}
+
 test "sixty wagons gain no energy as they run off the highest hump into a buffer stop" {
   set_time_limit(120s)
   (middle, buffer) = each((3600, Event.left_buffer), (6400, Event.right_buffer))

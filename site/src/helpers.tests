@@ -1,5 +1,7 @@
-// What the page tests share.
+// What the tests share.
 import test_tabs { BrowserTab, css, open_tab }
+import ./link
+import ./railway { Railway }
 
 // Fewer frames make a test quicker, and don't change what the train does.
 pub fn open_page(address: Str = "/") -> BrowserTab {
@@ -60,3 +62,18 @@ pub fn span(first: Int, last: Int) -> List<Int> { List.filled_by(last - first + 
 pub fn time_on(tab: BrowserTab) -> Int {
   (-numbers(tab, ".paper g:first-child", "transform")[0]).to_int_clamped()
 }
+
+pub fn railway_at(code: Str) -> Railway { Railway(link.parse(code) else panic("{code} isn't a link")) }
+
+pub fn level_train(wagons: Int = 30, middle: Int = 7500, play: Int = 14) -> Railway {
+  railway_at("0.0.0.0.0.0.0.0.0.0.0-{"c".repeat(wagons)}-{play}-{middle}-even")
+}
+
+// The numbers of the vehicles whose brakes are on.
+pub fn braked(railway: Railway) -> List<Int> {
+  brakes = railway.brakes()
+  span(0, brakes.size - 1).filter(n => brakes[n] != :off)
+}
+
+// Ten coal wagons hang on a hill from the handbrakes of the last two.
+pub const hanging_train = "0.0.0.100.400.700.1000.1000.1000.1000.1000-ccccccccCC-10-4500-even"

@@ -23,14 +23,14 @@ pub fn Pipe.is_on(self, wagon: Int) -> Bool { @moments[0][wagon - 1] }
 // Whether no air brake is on, and no application is on its way.
 pub spec fn Pipe.is_released(self) -> Bool { @moments.all(moment => moment.all(it => not it)) }
 
-// Lets a millisecond pass. `parted` says whether each coupling has, beginning with coupling 1.
-pub fn Pipe.step(edit self, is_applied: Bool, parted: [Bool]) {
-  require parted.size == @wagon_count()
+// Lets a millisecond pass. `breaks` says whether it's broken at each coupling, from coupling 1.
+pub fn Pipe.step(edit self, is_applied: Bool, breaks: [Bool]) {
+  require breaks.size == @wagon_count()
 
-  claim follows(self, old self, is_applied, parted)
+  claim follows(self, old self, is_applied, breaks)
 
-  latest = List.filled_by(parted.size, ahead => {
-    parted[ahead] or if ahead == 0 { is_applied } else { @is_on(ahead) }
+  latest = List.filled_by(breaks.size, ahead => {
+    breaks[ahead] or if ahead == 0 { is_applied } else { @is_on(ahead) }
   })
 
   _ = @moments.remove(0)
@@ -39,13 +39,13 @@ pub fn Pipe.step(edit self, is_applied: Bool, parted: [Bool]) {
 
 // Whether `now` is the pipe a millisecond after `before`. All that was on its way is a millisecond
 // nearer. And 50 ms after `before`, a wagon's air brake will be on just if the coupling ahead of it
-// was parted, or the air brake ahead of it was on, or it's wagon 1 and the air was applied.
-pub spec fn follows(now: Pipe, before: Pipe, is_applied: Bool, parted: [Bool]) -> Bool {
+// was undone, or the air brake ahead of it was on, or it's wagon 1 and the air was applied.
+pub spec fn follows(now: Pipe, before: Pipe, is_applied: Bool, breaks: [Bool]) -> Bool {
   now.wagon_count() == before.wagon_count()
     and every ms in 1..50 { now.moments[ms - 1] == before.moments[ms] }
     and every wagon in 1..=now.wagon_count() {
       now.moments[49][wagon - 1]
-        == (parted[wagon - 1]
+        == (breaks[wagon - 1]
           or (wagon > 1 and before.is_on(wagon - 1))
           or (wagon == 1 and is_applied))
     }

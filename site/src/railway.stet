@@ -237,6 +237,14 @@ pub fn Railway.set_handbrake(edit self, wagon: Int, is_set: Bool) {
   if is_set { @layout.handbrakes.add(wagon) } else { @layout.handbrakes.swap_remove(wagon) }
 }
 
+// Undoes the coupling just ahead of a wagon.
+pub fn Railway.uncouple(edit self, wagon: Int) {
+  claim train.is_uncoupled_at(@train, old @train, wagon)
+  claim identical(self, Railway { ..old self, train: @train })
+
+  @train.uncouple(wagon)
+}
+
 // The numbers of the couplings that have parted.
 pub fn Railway.partings(self) -> List<Int> {
   claim every n in 1..=@train.wagon_count() {

@@ -109,6 +109,28 @@ pub fn Train.knock(edit self, number: Int, speed: Int) {
   @vehicles[number].speed += speed
 }
 
+// Undoes a coupling, unless it's undone already.
+pub fn Train.uncouple(edit self, number: Int) {
+  require 1 <= number <= @wagon_count()
+
+  claim is_uncoupled_at(self, old self, number)
+
+  if @latches[number - 1] == :coupled { @latches[number - 1] = :lifted }
+}
+
+// Whether this coupling is undone, without being torn, and nothing else has changed.
+pub spec fn is_uncoupled_at(now: Train, before: Train, number: Int) -> Bool {
+  now.vehicles == before.vehicles
+    and now.play == before.play
+    and every n in 1..now.vehicles.size {
+      if n == number and before.latches[n - 1] == :coupled {
+        now.latches[n - 1] == :lifted
+      } else {
+        now.latches[n - 1] == before.latches[n - 1]
+      }
+    }
+}
+
 // Whether two trains differ in no coupling's latch, and in no vehicle but this one.
 pub spec fn is_alike_but_for(one: Train, other: Train, number: Int) -> Bool {
   one.play == other.play
@@ -163,7 +185,7 @@ pub fn Train.step(edit self, track: Track, drives: [Drive], brakes: [Brake]) {
   claim every n in 1..@vehicles.size { @coupling(n).force() <= coupling.strength }
 
   // A whole coupling parts just if it would now be pulling with over 6 N, and a parted one latches
-  // just if its halves have met.
+  // just if its halves have met. A lifted pin waits until they've been clear.
   claim every n in 1..@vehicles.size { is_latched_rightly(@coupling(n), (old @latches)[n - 1]) }
 
   speeds = List.filled_by(@vehicles.size, n => @next_speed(n, track, drives, brakes[n]))
@@ -204,7 +226,8 @@ spec fn is_latched_rightly(now: Coupling, was: Latch) -> Bool {
   whole = Coupling { ..now, latch: :coupled }
   match was {
     :coupled => now.latch == if whole.force() > 6_000_000 { :torn } else { :coupled }
-    :torn => now.latch == if now.extension > 0 { was } else { :coupled }
+    :torn | :clear => now.latch == if now.extension > 0 { was } else { :coupled }
+    :lifted => now.latch == Coupling { ..now, latch: was }.next_latch()
   }
 }
 
