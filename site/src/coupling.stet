@@ -27,6 +27,8 @@ pub type Latch =
   | torn
   // It has been uncoupled, and hasn't yet been drawn clear. It can still push, but it can't pull.
   | lifted
+  // It's lifted, but its parts were already pressing together, so a push doesn't couple it up.
+  | pressed
   // It has been uncoupled and drawn clear, and now acts just like a torn one.
   | clear
 
@@ -48,7 +50,7 @@ pub fn Coupling.is_parted(self) -> Bool {
 
   match @latch {
     :coupled => false
-    :lifted => @extension >= -leeway(@play)
+    :lifted | :pressed => @extension >= -leeway(@play)
     :torn | :clear => true
   }
 }
@@ -109,8 +111,9 @@ spec fn held_still(coupling: Coupling) -> Int {
 fn spring(travel: Int, speed: Int) -> Int { travel / 2 + speed / 8 }
 
 // How it will be latched a moment from now. A hard pull tears it, and like a knuckle coupler it
-// latches again when its halves are pushed together.
-pub fn Coupling.next_latch(self) -> Latch {
+// latches again when its halves are pushed together. `is_pushed` says whether the engine or a hand
+// is driving one part toward the other.
+pub fn Coupling.next_latch(self, is_pushed: Bool = false) -> Latch {
   // Only a stretched coupling ever gives way.
   claim if result == :torn { @state() == :stretched or @latch == :torn }
 
@@ -125,9 +128,15 @@ pub fn Coupling.next_latch(self) -> Latch {
     result == if @extension > 0 { @latch } else { :coupled }
   }
 
-  // A pin stays lifted until it's over 10 mm past the free play.
-  claim if @latch == :lifted {
-    result == if 2 * @extension > (@play + 20) * millimeter { :clear } else { :lifted }
+  // A pin stays lifted until it's over 10 mm past the free play, or a fresh push closes that up.
+  claim if @latch is :lifted | :pressed {
+    (result == :clear) == (2 * @extension > (@play + 20) * millimeter)
+      and (result == :coupled) == (@latch == :lifted and is_pushed and is_squeezed(self))
+  }
+
+  // A push is fresh if there has been a moment with no push and no pressure since the last.
+  claim if @latch is :lifted | :pressed and result is :lifted | :pressed {
+    (result == :pressed) == (is_squeezed(self) or (@latch == :pressed and is_pushed))
   }
 
   // Latching never snatches: the coupling that it makes isn't pulling.
@@ -138,6 +147,13 @@ pub fn Coupling.next_latch(self) -> Latch {
   match @latch {
     :coupled => if @force() > strength { :torn } else { :coupled }
     :torn | :clear => if @extension > 0 { @latch } else { :coupled }
-    :lifted => if @extension > leeway(@play) + clearance { :clear } else { :lifted }
+    :lifted | :pressed if @extension > leeway(@play) + clearance => :clear
+    :lifted if is_pushed => if @state() == :bunched { :coupled } else { :lifted }
+    :lifted | :pressed => @lifted_latch(is_pushed)
   }
+}
+
+// Its latch if its pin is lifted now.
+pub fn Coupling.lifted_latch(self, is_pushed: Bool) -> Latch {
+  if is_pushed or @state() == :bunched { :pressed } else { :lifted }
 }

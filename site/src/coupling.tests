@@ -34,7 +34,7 @@ test "parted halves latch when they meet" {
 
 test "a lifted pin can push but not pull, and stays lifted until it's 10 mm past the free play" {
   (extension, state, force, next) = each(
-    (-7_000_000, State.bunched, -newton, Latch.lifted),
+    (-7_000_000, State.bunched, -newton, Latch.pressed),
     (-5_000_000, State.parted, 0, Latch.lifted),
     (0, State.parted, 0, Latch.lifted),
     (15_000_000, State.parted, 0, Latch.lifted),

@@ -238,11 +238,11 @@ pub fn Railway.set_handbrake(edit self, wagon: Int, is_set: Bool) {
 }
 
 // Undoes the coupling just ahead of a wagon.
-pub fn Railway.uncouple(edit self, wagon: Int) {
+pub fn Railway.uncouple(edit self, wagon: Int, hand: Hand? = none) {
   claim train.is_uncoupled_at(@train, old @train, wagon)
   claim identical(self, Railway { ..old self, train: @train })
 
-  @train.uncouple(wagon)
+  @train.uncouple(wagon, drives: @drives(hand))
 }
 
 // The numbers of the couplings that have parted.

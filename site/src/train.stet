@@ -110,25 +110,31 @@ pub fn Train.knock(edit self, number: Int, speed: Int) {
 }
 
 // Undoes a coupling, unless it's undone already.
-pub fn Train.uncouple(edit self, number: Int) {
+pub fn Train.uncouple(edit self, number: Int, drives: [Drive] = []) {
   require 1 <= number <= @wagon_count()
 
   claim is_uncoupled_at(self, old self, number)
 
-  if @latches[number - 1] == :coupled { @latches[number - 1] = :lifted }
+  joint = @coupling(number)
+  if joint.latch == :coupled {
+    @latches[number - 1] = joint.lifted_latch(is_pushed(number, drives))
+  }
+}
+
+// Whether a drive is moving the vehicles on one side of this coupling toward those on the other.
+fn is_pushed(number: Int, drives: [Drive]) -> Bool {
+  drives.any(drive => if drive.vehicle < number { drive.speed > 0 } else { drive.speed < 0 })
 }
 
 // Whether this coupling is undone, without being torn, and nothing else has changed.
 pub spec fn is_uncoupled_at(now: Train, before: Train, number: Int) -> Bool {
-  now.vehicles == before.vehicles
-    and now.play == before.play
-    and every n in 1..now.vehicles.size {
-      if n == number and before.latches[n - 1] == :coupled {
-        now.latches[n - 1] == :lifted
-      } else {
-        now.latches[n - 1] == before.latches[n - 1]
-      }
+  now.vehicles == before.vehicles and now.play == before.play and every n in 1..now.vehicles.size {
+    if n == number and before.latches[n - 1] == :coupled {
+      now.latches[n - 1] is :lifted | :pressed
+    } else {
+      now.latches[n - 1] == before.latches[n - 1]
     }
+  }
 }
 
 // Whether two trains differ in no coupling's latch, and in no vehicle but this one.
@@ -185,8 +191,10 @@ pub fn Train.step(edit self, track: Track, drives: [Drive], brakes: [Brake]) {
   claim every n in 1..@vehicles.size { @coupling(n).force() <= coupling.strength }
 
   // A whole coupling parts just if it would now be pulling with over 6 N, and a parted one latches
-  // just if its halves have met. A lifted pin waits until they've been clear.
-  claim every n in 1..@vehicles.size { is_latched_rightly(@coupling(n), (old @latches)[n - 1]) }
+  // just if its halves have met. A lifted pin waits until they've been clear, or are pushed.
+  claim every n in 1..@vehicles.size {
+    is_latched_rightly(@coupling(n), (old @latches)[n - 1], is_pushed(n, drives))
+  }
 
   speeds = List.filled_by(@vehicles.size, n => @next_speed(n, track, drives, brakes[n]))
   @advance(speeds)
@@ -200,13 +208,13 @@ pub fn Train.step(edit self, track: Track, drives: [Drive], brakes: [Brake]) {
 
     // Each was judged from its own old latch.
     invariant every done in 1..n {
-      is_latched_rightly(@coupling(done), (old @latches)[done - 1])
+      is_latched_rightly(@coupling(done), (old @latches)[done - 1], is_pushed(done, drives))
     }
 
     // The rest haven't been touched.
     invariant every left in n..@vehicles.size { @latches[left - 1] == (old @latches)[left - 1] }
 
-    @latches[n - 1] = @coupling(n).next_latch()
+    @latches[n - 1] = @coupling(n).next_latch(is_pushed: is_pushed(n, drives))
   }
 }
 
@@ -222,12 +230,13 @@ spec fn goes_on_together(vehicles: [Vehicle], number: Int) -> Bool {
     or vehicles[number - 1].speed - vehicles[number].speed < 500
 }
 
-spec fn is_latched_rightly(now: Coupling, was: Latch) -> Bool {
+spec fn is_latched_rightly(now: Coupling, was: Latch, is_pushed: Bool) -> Bool {
   whole = Coupling { ..now, latch: :coupled }
   match was {
     :coupled => now.latch == if whole.force() > 6_000_000 { :torn } else { :coupled }
     :torn | :clear => now.latch == if now.extension > 0 { was } else { :coupled }
-    :lifted => now.latch == Coupling { ..now, latch: was }.next_latch()
+    :lifted | :pressed =>
+      now.latch == Coupling { ..now, latch: was }.next_latch(is_pushed: is_pushed)
   }
 }
 

@@ -1,7 +1,7 @@
 // Whole railways that are uncoupled by hand.
 import ./coupling { millimeter, newton }
 import ./helpers { braked, hanging_train, level_train, railway_at, span }
-import ./railway { Layout, Railway }
+import ./railway { Hand, Layout, Railway }
 
 // How many millimeters a vehicle has gone ahead, which is to the left.
 fn gone(before: Railway, after: Railway, number: Int) -> Int {
@@ -141,4 +141,51 @@ test "uncoupling a torn coupling doesn't hide the tear, and a coupling that's ma
   railway.run(100)
   railway.uncouple(1)
   expect railway.train.coupling(1).latch == :torn and railway.recorder.has_seen_tear
+}
+
+test "a push from the engine or a hand couples up parts that were never drawn apart" {
+  hand: Hand? = each(none, Hand { vehicle: 2, effort: 100 }, Hand { vehicle: 3, effort: -100 })
+  var railway = level_train(wagons: 6, play: each(0, 14))
+  railway.uncouple(3)
+  railway.run(each(0, 1000))
+  if hand is none { railway.throttle = :back }
+  railway.run(1500, hand: hand)
+  railway.throttle = :ahead
+  railway.run(3000)
+  expect not railway.train.breaks().has(true) and braked(railway) == []
+}
+
+test "a hand that draws either part away doesn't couple them up" {
+  hand = each(Hand { vehicle: 2, effort: -200 }, Hand { vehicle: 3, effort: 200 })
+  var railway = level_train(wagons: 6, play: each(0, 14))
+  railway.uncouple(3)
+  railway.run(3000, hand: hand)
+  expect is_drawn_apart(railway, 3)
+}
+
+test "a push that was going on at the uncoupling doesn't undo it, but the next one does" {
+  var railway = level_train(wagons: 6, middle: 3000)
+  railway.throttle = :back
+  railway.run(2000)
+  railway.uncouple(3)
+  railway.run(2000)
+  expect railway.train.coupling(3).latch == :pressed and braked(railway) == span(3, 6)
+
+  // The engine eases off, and the braked wagons drop back by less than the clearance.
+  railway.throttle = :off
+  while railway.partings() == [] { railway.run(1) }
+  expect railway.train.coupling(3).latch == :lifted
+  railway.throttle = :back
+  railway.run(500)
+  expect railway.train.coupling(3).latch == :coupled
+}
+
+test "an engine that's backing far away doesn't couple up wagons that lean on each other" {
+  var railway = railway_at("0.0.0.100.400.700.1000.1000.1000.1000.1000-CCcccccccc-10-4500-even")
+  for wagon in [1, 3] { railway.uncouple(wagon) }
+
+  railway.run(3000)
+  railway.throttle = :back
+  railway.run(1000)
+  expect railway.partings() == [1] and railway.train.coupling(3).latch == :pressed
 }
