@@ -47,17 +47,19 @@ view SceneButtons() {
 
 view Caption() {
   live partings = session.railway.partings()
+  live undone = session.railway.undone()
 
   <p class="caption" role="status">
-    if @partings.is_empty() {
-      if session.scene is some(scene) {
-        "{scenes.caption(scene)}"
-      } else {
-        "This railway is your own. Give it a nudge."
-      }
-    } else {
+    if not @partings.is_empty() {
       <b data-state="parted">"The train has parted {place_of(@partings)}."</b>
       " Push it together to couple up, or press Reset."
+    } else if not @undone.is_empty() {
+      <b data-state="bunched">"The train is uncoupled {place_of(@undone)}, but still bunched."</b>
+      " Draw the front away to part it."
+    } else if session.scene is some(scene) {
+      "{scenes.caption(scene)}"
+    } else {
+      "This railway is your own. Give it a nudge."
     }
   </p>
 }

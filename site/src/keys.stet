@@ -16,6 +16,7 @@ pub type Shortcut =
   | brake_engine
   | brake_train
   | handbrake
+  | uncouple
   | previous
   | next
   | pause
@@ -32,6 +33,7 @@ pub const commands: List<Command<Shortcut>> = [
   Command { id: :brake_engine, label: "Brake lever to Engine", keys: "b" },
   Command { id: :brake_train, label: "Brake lever to Train", keys: "n" },
   Command { id: :handbrake, label: "Set or release the handbrake", keys: "h" },
+  Command { id: :uncouple, label: "Uncouple from the wagon ahead", keys: "u" },
   Command { id: :previous, label: "Choose the wagon ahead", keys: "q" },
   Command { id: :next, label: "Choose the wagon behind", keys: "e" },
   Command { id: :pause, label: "Pause or play", keys: "p" },
@@ -56,6 +58,7 @@ pub fn press(event: KeyEvent) {
     :brake_engine => session.set_lever(:engine)
     :brake_train => session.set_lever(:train)
     :handbrake => session.toggle_handbrake()
+    :uncouple => session.uncouple()
     :previous => session.choose(max(session.chosen - 1, 0))
     :next => session.choose(min(session.chosen + 1, session.railway.train.wagon_count()))
     :pause => session.toggle_pause()

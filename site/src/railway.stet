@@ -257,3 +257,9 @@ pub fn Railway.partings(self) -> List<Int> {
   prove every n in 1..=@train.wagon_count() { numbers[n - 1] == n and numbers.has(n) }
   numbers.filter(number => @train.coupling(number).is_parted())
 }
+
+// The numbers of the couplings that are undone. Any that haven't parted are still bunched.
+pub fn Railway.undone(self) -> List<Int> {
+  numbers = List.filled_by(@train.wagon_count(), index => index + 1)
+  numbers.filter(number => @train.coupling(number).latch != :coupled)
+}

@@ -43,6 +43,8 @@ pub var grip: Grip? = none
 data KeyGrip { code: Text, hand: Hand }
 var key_grip: KeyGrip? = none
 
+live hand = if @grip is some(held) { held.hand(@poses) } else { @key_grip?.hand }
+
 // How far along the track the close-up is looking, in millimeters.
 var gaze = @chosen_along
 
@@ -58,6 +60,7 @@ pub live coupling_poses =
 pub live couplings = @railway.train.couplings()
 pub live brakes = @railway.brakes()
 pub live handbrakes = @railway.layout.handbrakes
+pub live can_uncouple = @chosen > 0 and @railway.train.coupling(@chosen).latch == :coupled
 
 live pace = if @is_paused { 0.0 } else if @is_slow { slow_pace } else { 1.0 }
 
@@ -71,8 +74,7 @@ task run_railway {
     owed += elapsed * @pace
     milliseconds = owed.floor().to_int_clamped()
     owed -= F64(milliseconds)
-    hand = if @grip is some(held) { held.hand(@poses) } else { @key_grip?.hand }
-    if milliseconds > 0 { @railway.run(milliseconds, hand: hand) }
+    if milliseconds > 0 { @railway.run(milliseconds, hand: @hand) }
 
     // The close-up keeps still under a hand, or the pointer's place would run away with the wagon.
     if @grip?.touch.picture != :closeup { @gaze = camera.glide(@gaze, @chosen_along, elapsed) }
@@ -155,6 +157,11 @@ pub fn release_handbrakes() {
   for wagon in @handbrakes.keys() { @railway.set_handbrake(wagon, false) }
 
   keep_change()
+}
+
+// The layout doesn't know of it, so neither does the address.
+pub fn uncouple() {
+  if @can_uncouple { @railway.uncouple(@chosen, hand: @hand) }
 }
 
 // Wagons come back from the siding first, and any new ones carry `cargo`.

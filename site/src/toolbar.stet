@@ -11,7 +11,7 @@ pub view Toolbar() {
       <ThrottleLever/>
       <BrakeLever/>
     </div>
-    <Handbrakes/>
+    <Shunting/>
     <Playback/>
   </div>
 }
@@ -70,8 +70,11 @@ view BrakeLever() {
   </div>
 }
 
-view Handbrakes() {
+view Shunting() {
   <div class="group">
+    <button disabled={not session.can_uncouple} on.click={session.uncouple()}>
+      <Icon name={icons.unlink}/>"Uncouple"
+    </button>
     <button
       class="handbrake"
       disabled={session.chosen == 0}

@@ -111,7 +111,7 @@ test "no rattle undoes an uncoupling, so the engine can draw the front away" {
     // This one draws 16 mm clear. Then the air stops the front, and the rear runs up and couples
     // on.
     if (moment, play, wagon) == (:braking, 14, 13) {
-      expect not railway.train.breaks().has(true)
+      expect railway.undone() == []
     } else {
       expect is_drawn_apart(railway, wagon)
     }
@@ -152,7 +152,7 @@ test "a push from the engine or a hand couples up parts that were never drawn ap
   railway.run(1500, hand: hand)
   railway.throttle = :ahead
   railway.run(3000)
-  expect not railway.train.breaks().has(true) and braked(railway) == []
+  expect railway.undone() == [] and braked(railway) == []
 }
 
 test "a hand that draws either part away doesn't couple them up" {
