@@ -29,6 +29,26 @@ test "the brakes' controls are all on a phone's screen, and the page explains th
   }
 }
 
+test "the page explains uncoupling, and its button and caption move nothing on any screen" {
+  set_time_limit(120s)
+  tab = open_page(
+    address: "/?railway=0.0.0.100.400.700.1000.1000.1000.1000.1000-CCcccccccc-10-4500-even"
+  )
+  tab.resize(each(360, 700, 1000), 800)
+  wait(200ms)
+  (button, handbrake) = (tab.bounding_box("Uncouple"), tab.bounding_box("Handbrake"))
+  expect button.y == handbrake.y and button.x + button.width < handbrake.x
+  top = tab.bounding_box(css("#closeup")).y
+  tab.click("Uncouple")
+  expect tab.has_text(css(".caption"), "still bunched")
+    and tab.bounding_box(css("#closeup")).y == top
+  expect tab.has_text(css(".uncoupling"), "just ahead of the chosen wagon")
+
+  // The keys still work, though the button that had the focus is now disabled.
+  tab.press("p")
+  expect tab.is_visible("Play")
+}
+
 test "for someone who has asked for less motion, the train waits for Play" {
   tab = open_blank_tab()
   tab.set_reduced_motion(true)

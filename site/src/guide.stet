@@ -1,4 +1,4 @@
-// What the four states mean, how the brakes work, and the keys.
+// What the four states mean, how the brakes and uncoupling work, and the keys.
 import widgets/shortcuts
 import ./coupling { State }
 import ./keys
@@ -8,7 +8,7 @@ table meaning(state: State) -> Str {
   :stretched => "The pin is at the far end of its link, and the coupling can only pull."
   :slack     => "The pin is loose in its link. No force passes, so each wagon rolls on its own."
   :bunched   => "The pin is at the near end of its link, and the coupling can only push."
-  :parted    => "It was pulled too hard. It latches again when its two halves meet."
+  :parted    => "It was uncoupled, or pulled too hard. It latches again when its two halves meet."
 }
 
 pub view Guide() {
@@ -27,6 +27,7 @@ pub view Guide() {
       "rings like one long spring. Gravity here is a twelfth of ours, so that you can keep up."
     </p>
     <Brakes/>
+    <Uncoupling/>
   </section>
   <section class="panel">
     <h2>"Keys"</h2>
@@ -64,4 +65,24 @@ view Brakes() {
     </div>
   </dl>
   <p><WedgeIcon/>" A wedge under a vehicle means that its brake is on."</p>
+}
+
+view Uncoupling() {
+  <h2>"Leave wagons behind"</h2>
+  <dl class="uncoupling">
+    <div>
+      <dt>"Uncouple"</dt>
+      <dd>
+        "This undoes the coupling just ahead of the chosen wagon, standing or moving, and breaks "
+        "the air pipe there. A bunched coupling goes on pushing, and parts as you draw it away."
+      </dd>
+    </div>
+    <div>
+      <dt>"Couple up again"</dt>
+      <dd>
+        "Once the train has parted, push it together with the engine or by hand. A rattle won't "
+        "do it until the two parts have been drawn clear. Reset makes the train whole."
+      </dd>
+    </div>
+  </dl>
 }

@@ -12,7 +12,7 @@ test "the key has a different outline for each state, and the guide has the same
   outlines = words.map(word => outline_in_key(tab, word))
   expect Set.of(outlines).size == 4
   expect tab.texts(css(".states dt")) == words
-  for row, gist in ["only pull", "No force", "only push", "pulled too hard"] {
+  for row, gist in ["only pull", "No force", "only push", "uncoupled, or pulled too hard"] {
     expect tab.has_text(css(".states div:nth-child({row + 1}) dd"), gist)
   }
 
