@@ -63,7 +63,9 @@ pub fn time_on(tab: BrowserTab) -> Int {
   (-numbers(tab, ".paper g:first-child", "transform")[0]).to_int_clamped()
 }
 
-pub fn railway_at(code: Str) -> Railway { Railway(link.parse(code) else panic("{code} isn't a link")) }
+pub fn railway_at(code: Str) -> Railway {
+  Railway(link.parse(code) else panic("{code} isn't a link"))
+}
 
 pub fn level_train(wagons: Int = 30, middle: Int = 7500, play: Int = 14) -> Railway {
   railway_at("0.0.0.0.0.0.0.0.0.0.0-{"c".repeat(wagons)}-{play}-{middle}-even")

@@ -260,6 +260,10 @@ pub fn Railway.partings(self) -> List<Int> {
 
 // The numbers of the couplings that are undone. Any that haven't parted are still bunched.
 pub fn Railway.undone(self) -> List<Int> {
+  claim every n in 1..=@train.wagon_count() { result.has(n) == (@train.latches[n - 1] != :coupled) }
+  claim result.all(n => @train.coupling(n).state() is :parted | :bunched)
+
   numbers = List.filled_by(@train.wagon_count(), index => index + 1)
+  prove every n in 1..=@train.wagon_count() { numbers[n - 1] == n and numbers.has(n) }
   numbers.filter(number => @train.coupling(number).latch != :coupled)
 }

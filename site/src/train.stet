@@ -196,6 +196,12 @@ pub fn Train.step(edit self, track: Track, drives: [Drive], brakes: [Brake]) {
     is_latched_rightly(@coupling(n), (old @latches)[n - 1], is_pushed(n, drives))
   }
 
+  // Time never uncouples a wagon, and never tears one that has been uncoupled.
+  claim every index, was in old @latches {
+    (@latches[index] is :coupled | :torn or was is not :coupled | :torn)
+      and (@latches[index] != :torn or was is :coupled | :torn)
+  }
+
   speeds = List.filled_by(@vehicles.size, n => @next_speed(n, track, drives, brakes[n]))
   @advance(speeds)
   for n, speed in speeds { @vehicles[n].speed = speed }
@@ -235,8 +241,9 @@ spec fn is_latched_rightly(now: Coupling, was: Latch, is_pushed: Bool) -> Bool {
   match was {
     :coupled => now.latch == if whole.force() > 6_000_000 { :torn } else { :coupled }
     :torn | :clear => now.latch == if now.extension > 0 { was } else { :coupled }
-    :lifted | :pressed =>
-      now.latch == Coupling { ..now, latch: was }.next_latch(is_pushed: is_pushed)
+    :lifted | :pressed => now.latch != :torn
+      and (now.latch == :clear) == (2 * now.extension > (now.play + 20) * millimeter)
+      and (now.latch == :coupled) == (was == :lifted and is_pushed and coupling.is_squeezed(now))
   }
 }
 
