@@ -220,7 +220,9 @@ pub fn Train.step(edit self, track: Track, drives: [Drive], brakes: [Brake]) {
     // The rest haven't been touched.
     invariant every left in n..@vehicles.size { @latches[left - 1] == (old @latches)[left - 1] }
 
-    @latches[n - 1] = @coupling(n).next_latch(is_pushed: is_pushed(n, drives))
+    // A push means nothing to a whole coupling, and this runs for each of them every millisecond.
+    joint = @coupling(n)
+    @latches[n - 1] = joint.next_latch(is_pushed: joint.latch != :coupled and is_pushed(n, drives))
   }
 }
 
