@@ -36,7 +36,7 @@ are experimental, and this one has only been tried in Chromium.
   as many places as you like. The engine can then draw the front part away. That coupling is parted,
   and the air pipe is broken there, but Hardest pull keeps its figure. Uncouple moves nothing, ends
   no pause and changes no other control. It's disabled for the engine, and for a wagon that's
-  already parted or uncoupled.
+  already parted or uncoupled. The address doesn't keep it.
 - **Couple up again** by bringing the two parts back together. Until an uncoupled coupling has been
   drawn 10 mm past its free play, its pin stays lifted: it never pulls, it's bunched whenever the two
   parts press on each other, and their own jostling doesn't couple them up. Pushing its parted halves
@@ -87,11 +87,17 @@ railway.stet and recorder.stet.
   more in a pile-up share their speeds is only tested.
 - Only a stretched coupling pulls, and only a bunched one pushes. Held still, it passes half a newton
   for each millimeter past its free play, and its damping only ever resists the motion.
-- **A coupling holds up to 6 N,** and parts in the step that would take it over that. A parted one
-  latches in the step that brings it back to the middle of its play, and isn't pulling when it does.
+- **A coupling holds up to 6 N,** and tears in the step that would take it over that. One that's torn,
+  or uncoupled and drawn clear, latches in the step that brings it back to the middle of its play.
+  No coupling is pulling when it latches.
+- **Uncoupling changes no vehicle's place or speed, and no other coupling,** nor the layout, the lever,
+  the throttle, the air or the recorder. That coupling is then parted, unless it's bunched, and it
+  can't pull or tear until it has coupled up. Time never uncouples a wagon.
+- **A lifted pin stays up** until it's over 10 mm past its free play, or a fresh push bunches it.
+  Which drives count as a push, and whether one was going on at the uncoupling, is only tested.
 - A nudge, a snatch or a new load changes no vehicle but the one that it's for, and a bend changes
   none. As time runs, only the engine with its throttle open and a vehicle that's held are driven.
-- The throttle shuts itself off just when the engine, or a wagon that's still coupled to it, is on
+- The throttle shuts itself off just when the engine, or a wagon that hasn't parted from it, is on
   the buffer stop that it's driving toward. That's proved for each single millisecond.
 - A vehicle with no force on it picks up speed only downhill or away from a buffer stop. Clear of
   the stops, forces and gravity act on it by Newton's law, on any slope, give or take friction and
@@ -104,13 +110,13 @@ railway.stet and recorder.stet.
 - **Which brake is on.** The engine's is on just when the lever isn't at Off. A wagon has its
   handbrake on if that's set, and otherwise its air brake, just when the pipe says so.
 - **The air takes 50 ms a wagon.** A wagon's air brake will be on in 50 ms just if the coupling ahead
-  is parted now, or the air brake ahead is on, or it's wagon 1 and the lever is at Train. Nothing
-  that's on its way is lost. That, and that the train feels just those brakes, is proved for each
-  single millisecond. Time never moves the lever or a handbrake.
+  is torn or uncoupled now, or the air brake ahead is on, or it's wagon 1 and the lever is at Train.
+  Nothing that's on its way is lost. That, and that the train feels just those brakes, is proved for
+  each single millisecond. Time never moves the lever or a handbrake.
 - A new railway has its lever at Off and no air on its way, and is eased onto the hills with its
   handbrakes on. Setting one changes no other, and nothing of the train, the air or the lever.
-- The recorder's hardest pull and push are the greatest that it has been shown, and it misses no
-  parting.
+- The recorder's hardest pull and push are the greatest that it has been shown, and it notes a
+  tear just when it has been shown a torn coupling, never for one that was uncoupled.
 - A post of the track goes to the height that it's given, and is never more than 350 mm above or
   below its neighbor. The others move only as far as they must. Between two posts the track never
   slopes against them, and it's level if they are.
@@ -127,13 +133,17 @@ These are **only tested**.
   The marks' shapes are measured in Chromium. The couplings' colors are read from the style sheets,
   and not from the screen.
 - **A train that's never braked moves as it did before there were brakes,** to the nanometer, after
-  ten seconds of five scenes.
+  ten seconds of five scenes. In those and the other two, **a train that's never uncoupled moves as it
+  did before there was Uncouple.**
+- The engine can draw the front away from an uncoupled wagon, whether the train was standing, leaning,
+  running, backing or braking, as in site/src/uncoupling.tests. Parts that draw clear and then run
+  together couple up, as they may if you uncouple while the air is still on its way down the train.
 - Trains stop, stall, hang on a hill without creeping, and brake themselves on parting, as in
   site/src/brakes.tests.
-- **Energy isn't gained** by a train that's left to roll, braked or not, on hills, at the buffer stops, as its
-  wagons hit each other, or as it parts and latches. That's checked after each step for 8 to 10
-  seconds. Since time goes in steps, it may waver by a third of a percent of the most energy of
-  motion that the train has had, plus 10 nJ for rounding.
+- **Energy isn't gained** by a train that's left to roll, braked or not, on hills, at the buffer
+  stops, as its wagons hit each other, or as it tears, is uncoupled and latches. That's checked after
+  each step for 8 to 10 seconds. Since time goes in steps, it may waver by a third of a percent of the
+  most energy of motion that the train has had, plus 10 nJ for rounding.
 - **One nudge doesn't part a standing train** in the three seconds that follow, and a new train is
   whole, with or without brakes. The nearest case known is sixty coal wagons over the highest hump, at
   under 5.3 N. That isn't promised for a train that's moving, or one that the engine or a hand has
