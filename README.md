@@ -78,13 +78,12 @@ railway.stet and recorder.stet.
   done to the train, and their loads are always the layout's, in the same order.
 - **A coupling is exactly one of stretched, slack, bunched or parted.** Unless it has parted, it's
   slack within its free play, both ends included, and stretched or bunched beyond that.
-- **A coupling passes no force within its free play,** or once it has parted. The speed that a
-  vehicle's forces give it doesn't depend on anything across such a coupling, even while its other
-  one is taut or it's being driven. Each step moves it at just that speed, unless it ends up touching
-  a neighbor or the end of the track. Neighbors touch only when their coupling is bunched.
+- **A coupling passes no force within its free play,** or once it has parted. A vehicle feels nothing
+  across such a coupling, whatever its other one is doing. It moves just as its forces take it, unless
+  it runs into a neighbor or the end of the track. Neighbors touch only when their coupling is bunched.
 - **Wagons that hit each other lose no momentum by it,** unless the train is at the very end of the
-  track. Two that hit each other go on together, to within half a millimeter a second. How three or
-  more in a pile-up share their speeds is only tested.
+  track. Two that hit each other stop closing, to within half a millimeter a second. That they then
+  go on together, and how three or more in a pile-up share their speeds, is only tested.
 - Only a stretched coupling pulls, and only a bunched one pushes. Held still, it passes half a newton
   for each millimeter past its free play, and its damping only ever resists the motion.
 - **A coupling holds up to 6 N,** and tears in the step that would take it over that. One that's torn,
@@ -92,27 +91,29 @@ railway.stet and recorder.stet.
   No coupling is pulling when it latches.
 - **Uncoupling changes no vehicle's place or speed, and no other coupling,** nor the layout, the lever,
   the throttle, the air or the recorder. That coupling is then parted, unless it's bunched, and it
-  can't pull or tear until it has coupled up. Time never uncouples a wagon.
-- **A lifted pin stays up** until it's over 10 mm past its free play, or a fresh push bunches it.
-  Which drives count as a push, and whether one was going on at the uncoupling, is only tested.
+  can't pull or tear until it has coupled up. No step of the train's motion uncouples a wagon.
+- **Only a push couples up what has just been uncoupled,** until it has been drawn over 10 mm past its
+  free play. The push has to be a new one, from the engine or a hand, that closes up parted halves.
+  Deciding whether there's such a push isn't proved, and goes wrong when the engine is backing
+  elsewhere on the line (see REVIEWS.md).
 - A nudge, a snatch or a new load changes no vehicle but the one that it's for, and a bend changes
   none. As time runs, only the engine with its throttle open and a vehicle that's held are driven.
 - The throttle shuts itself off just when the engine, or a wagon that hasn't parted from it, is on
-  the buffer stop that it's driving toward. That's proved for each single millisecond.
+  the buffer stop that it's driving toward.
 - A vehicle with no force on it picks up speed only downhill or away from a buffer stop. Clear of
   the stops, forces and gravity act on it by Newton's law, on any slope, give or take friction and
   its brake.
-- **A brake only resists.** Beside the same vehicle rolling free under the same forces, a braked one
-  goes the same way and no faster, or stands. Unless it stands, it's slower by just what 1 N, 0.1 N or
-  0.3 N takes from its weight, rounded down to a thousandth of a millimeter a second. Clear of the
-  buffer stops, a standing vehicle picks up no speed until the other forces overcome its brake and
-  friction. The speed that a vehicle's forces give it depends on no brake but its own.
+- **A brake only resists,** and acts on no vehicle but its own. It never sets it moving, speeds it up
+  or turns it round. Until the vehicle stands, it resists with its full 1 N, 0.1 N or 0.3 N, apart
+  from rounding. Clear of the buffer stops, a standing vehicle picks up no speed until the other
+  forces overcome its brake and friction.
 - **Which brake is on.** The engine's is on just when the lever isn't at Off. A wagon has its
-  handbrake on if that's set, and otherwise its air brake, just when the pipe says so.
+  handbrake on if that's set, and otherwise its air brake, just when the air has reached it. The
+  train feels just those brakes. Time never moves the lever or a handbrake.
 - **The air takes 50 ms a wagon.** A wagon's air brake will be on in 50 ms just if the coupling ahead
   is torn or uncoupled now, or the air brake ahead is on, or it's wagon 1 and the lever is at Train.
-  Nothing that's on its way is lost. That, and that the train feels just those brakes, is proved for
-  each single millisecond. Time never moves the lever or a handbrake.
+  What's proved is that the pipe queues each change for 50 ms and loses none. That a wagon's brake
+  follows the front of that queue, and so keeps to this timing, is only tested.
 - A new railway has its lever at Off and no air on its way, and is eased onto the hills with its
   handbrakes on. Setting one changes no other, and nothing of the train, the air or the lever.
 - The recorder's hardest pull and push are the greatest that it has been shown, and it notes a
@@ -123,8 +124,10 @@ railway.stet and recorder.stet.
 
 **Where the proofs stop.** They're about calls that return. Sums and indexes that the compiler
 couldn't prove safe are checked at run time, as is the number of a wagon or a coupling. The proofs
-say nothing of what's drawn, of which call a control makes, of what each load weighs, or of how steep
-a slope is. That each millisecond takes one step, which the recorder is then shown, is only tested.
+say nothing of what's drawn, of what each control does, of which way or how hard the engine or a hand
+drives, of what each load weighs, or of how steep a slope is. The throttle's shutting off, the air's
+travel and which brakes the train feels are proved for a run of one millisecond, and the page runs
+many at a time. That each of those takes one step, which the recorder is then shown, is only tested.
 
 These are **only tested**.
 
@@ -146,7 +149,7 @@ These are **only tested**.
   most energy of motion that the train has had, plus 10 nJ for rounding.
 - **One nudge doesn't part a standing train** in the three seconds that follow, and a new train is
   whole, with or without brakes. The nearest case known is sixty coal wagons over the highest hump, at
-  under 5.3 N. That isn't promised for a train that's moving, or one that the engine or a hand has
+  under 5.4 N. That isn't promised for a train that's moving, or one that the engine or a hand has
   strained against its brakes.
 - The motion is believable: bumps travel and echo, momentum is passed along, and a train stretches on
   a hump and bunches in a dip.
