@@ -75,3 +75,77 @@ The README names each of these, so they look deliberate.
 - **May Uncouple undo itself on a moving train?** Half a second into Braking, uncouple wagon 18, 19 or
   20, and touch nothing. It's coupled again within 3 s. So is wagon 28 or 46 at the start of Over the
   hills. In all, that was 8 of 816 uncouplings.
+
+## 2027-01-09, a second look, at af19171
+
+The code is as it was for the review above, so I looked where that didn't. I played the built page in
+Chromium with emulated touch, using one finger and two, and with keys that overlap. I counted the
+sound's clanks and measured their level, but didn't listen, and I had no real phone.
+
+These showed nothing wrong: 168 random actions followed by a reload and Back all the way, the caption's
+height at 31 widths, dark mode, reduced motion, and sixty wagons played for over two minutes. Outside
+the page, I ran each scene for four minutes, and drove it each way by the throttle and by a key's drag.
+Nothing panicked.
+
+### Bugs, worst first
+
+"A phone" is a touch screen 390 px wide.
+
+**6. Two fingers on two knobs flood Back, and can push the player's railway out of it.** On a touch
+screen 820 px wide, open `?railway=0.0.0.0.0.0.0.0.0.0.0-toetoetoetoetoetoetoetoetoetoe-14-7500-even`,
+press Handbrake, and open Heavy tail. Put a finger on each of knobs 3 and 9, and slide both up 40 px
+in two seconds.
+
+- *Right:* that's a step or two of Back, as one finger's drag is one, and Back then reaches the
+  player's own railway. The README says that Back "undoes a change or a scene".
+- *Seen:* each small move is a step of its own. The history went from 4 entries to Chromium's limit of
+  50, and the player's railway was no longer in it. Nothing else saves it. The number varies: straight
+  after another drag, the same move made 11 steps.
+
+**7. Pinching to zoom on the wagons' tiles changes their loads.** On a phone, open the page, scroll to
+the tiles, put one finger on tile 14 and another on tile 47, and spread them.
+
+- *Right:* the page zooms, and no load changes. The README says that "a mouse can sweep over the
+  wagons' tiles, and a finger on them scrolls the page".
+- *Seen:* it zooms, and wagons 14 to 47 all become coal, in the address too. That was 7 of 8 pinches,
+  on this train and another. Back undoes it, but stands the train at its start.
+
+**8. On a phone, dragging a wagon on a steep slope bends the track instead.** Open the hanging train,
+`?railway=0.0.0.100.400.700.1000.1000.1000.1000.1000-ccccccccCC-10-4500-even`. On the whole line, put
+a finger on the very middle of wagon 6, 7, 8 or 9, and draw it downhill, 25 px left and 20 px down.
+
+- *Right:* the wagon is dragged, as it is by a mouse at the same spot and width. The README says "Drag
+  any wagon, in the close-up or on the whole line".
+- *Seen:* no wagon is picked up. Post 6 drops from 700 to 474 mm, and takes post 7 down to 824.
+
+**9. Tapping a second drag key lets go of the one that's still held.** Open
+`?railway=0.0.0.100.400.700.1000.1000.1000.1000.1000-ccc-10-4500-even`, press R, and at once hold X.
+Keep it down, and tap C.
+
+- *Right:* X holds the wagon again once C is up. The page's list of keys says "Hold the wagon back,
+  while held".
+- *Seen:* the train runs away with X still down, by 458 mm in 3 s. Without the tap it moves 16 mm.
+
+**10. With the keyboard, one Back undoes several changes of load.** Open
+`?railway=0.0.0.0.0.0.0.0.0.0.0-toetoetoetoe-14-7500-even`. Using Enter and no mouse, press tile 1,
+and a second later Load all. Go Back.
+
+- *Right:* the loads are `coetoetoetoe`, since Back undoes a change, as it does with a mouse.
+- *Seen:* `toetoetoetoe`. Load all with coal and then with oil is also one step.
+
+**11. Scrolling the page with a finger can end a pause.** On a phone, open the page and press Pause.
+Swipe up from wagon 4 in the close-up, by 100 px with a drift of 20 px to the right.
+
+- *Right:* the page scrolls and stays paused, as it does with a drift of 10 px.
+- *Seen:* it scrolls, and the train starts running. The Pause button is how a player who has asked for
+  less motion keeps it still.
+
+**12. Some hard bangs are silent.** Turn Sound on. The README says that it lets you hear a jolt, and
+the page says that "a bang is a pin reaching the end of its link".
+
+- Open Breakaway.
+  - *Right:* the snatch clanks, as it does if you Reset that scene and press Snatch.
+  - *Seen:* its burst is drawn, but nothing sounds, in three tries of three.
+- Open `?railway=0.0.0.0.0.0.0.0.0.0.0-c-14-7500-even`, turn Sound on, press Uncouple, and Nudge left.
+  - *Right:* a clank and a burst as the wagon hits the engine, as there are without Uncouple.
+  - *Seen:* neither, though Hardest push gives the same 3.9 N.
