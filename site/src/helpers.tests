@@ -1,5 +1,5 @@
 // What the tests share.
-import test_tabs { BrowserTab, css, open_tab }
+import test_tabs { BrowserTab, css, open_blank_tab, open_tab }
 import ./link
 import ./railway { Railway }
 
@@ -7,6 +7,16 @@ import ./railway { Railway }
 pub fn open_page(address: Str = "/") -> BrowserTab {
   tab = open_tab(address)
   tab.set_frame_rate(10)
+  tab
+}
+
+// Unless it's given a width, this is a phone.
+pub fn open_touch_screen(address: Str = "/", width: Int = 390) -> BrowserTab {
+  tab = open_blank_tab()
+  tab.add_touch_screen()
+  tab.resize(width, 800)
+  tab.set_frame_rate(10)
+  tab.visit(address)
   tab
 }
 

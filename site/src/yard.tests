@@ -1,5 +1,5 @@
 import test_tabs { BrowserTab, css, wait }
-import ./helpers { open_level_line, place }
+import ./helpers { open_level_line, open_touch_screen, place }
 
 with test_tabs
 
@@ -106,4 +106,22 @@ test "wagons that were cut off don't follow the player into another scene" {
   tab.click("Oil 160 g")
   tab.type("Wagons", "25")
   expect drawn_loads(tab, "#overview", [25]) == ["oil"]
+}
+
+fn tile(number: Int) -> Text { css(".tiles :nth-child({number})") }
+fn coal_tiles(tab: BrowserTab) -> List<Text> { tab.texts(css(".tiles [data-body=coal]")) }
+
+test "a pinch on the tiles loads nothing, and a tap loads one wagon" {
+  tab = open_touch_screen()
+  address = tab.address()
+  tab.finger_down(tile(14), 15.0, 15.0)
+  tab.finger_down(tile(47), 15.0, 15.0, finger: 2)
+  tab.finger_move(tile(14), -25.0, -25.0)
+  tab.finger_move(tile(47), 55.0, 55.0, finger: 2)
+  tab.finger_up()
+  tab.finger_up(finger: 2)
+  expect tab.address() == address and coal_tiles(tab) == ["49", "50", "51", "52"]
+
+  tab.tap(tile(14))
+  expect coal_tiles(tab) == ["14", "49", "50", "51", "52"]
 }
