@@ -125,3 +125,46 @@ test "a pinch on the tiles loads nothing, and a tap loads one wagon" {
   tab.tap(tile(14))
   expect coal_tiles(tab) == ["14", "49", "50", "51", "52"]
 }
+
+type Tile = Int where 1 <= it <= 40
+type Fingers = List<Tile> where 1 <= it.size <= 3
+type Slide = up | down | apart
+
+// A mouse may be on the tiles too, with its button down.
+test "no scroll or zoom by fingers changes a load" (fingers: Fingers, slide: Slide, mouse: Tile?) {
+  set_time_limit(120s)
+  tab = open_touch_screen(address: "/?scene=echo")
+  tab.click("Oil 160 g")
+  if mouse is some(number) {
+    tab.hover(tile(number))
+    tab.pointer_down()
+  }
+
+  for index, number in fingers {
+    tab.finger_down(tile(number), 5.0 + 10.0 * F64(index), 15.0, finger: index + 1)
+  }
+
+  for index, number in fingers {
+    is_up = slide == :up or (slide == :apart and index == 0)
+    tab.finger_move(tile(number), 15.0, if is_up { -45.0 } else { 75.0 }, finger: index + 1)
+  }
+
+  for index in 0..fingers.size { tab.finger_up(finger: index + 1) }
+
+  expect tab.address() == "/?scene=echo" and tab.count(css(".tiles [data-body=oil]")) == 0
+}
+
+test "scrolling the tiles under a mouse changes no load, even if its button is down" {
+  tab = open_level_line()
+  tab.resize(390, 800)
+  address = tab.address()
+  tab.hover(tile(3))
+  if each(false, true) { tab.pointer_down() }
+  top = tab.bounding_box(tile(3)).y
+  tab.press("down")
+  wait(1s)
+  expect tab.bounding_box(tile(3)).y < top - 30.0
+  tab.scroll_by(tile(13), 0.0, 40.0)
+  wait(1s)
+  expect tab.address() == address
+}
