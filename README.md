@@ -46,7 +46,7 @@ are experimental, and this one has only been tried in Chromium.
 - **Make up the train** from 1 to 60 wagons, with four loads and 0 to 16 mm of free play. Changing
   its length or its free play stands it back at its start, as Reset does. Wagons that you cut off
   come back with their loads and handbrakes, until you open another railway or reload. A mouse can
-  sweep over the wagons' tiles, and a finger on them scrolls the page.
+  sweep over the wagons' tiles. A finger loads one with a tap, and otherwise scrolls or zooms the page.
 - **Read the chart.** Each row is a coupling. Red is a pull, blue is a push, and a slanting streak is
   a jolt on its way. Slow helps you to follow one, and Sound lets you hear it. A thin dark line runs
   along a row while the wagon of that number is braked.
@@ -159,6 +159,8 @@ These are **only tested**.
   any part of it.
 - Dragging, bending, loading, the buttons, the keys and links do what they say, and a drag that's
   interrupted lets go.
+- **Scrolling or zooming never changes a load,** with up to three fingers on the tiles, or with a
+  mouse that's held down on them.
 - Each kind of change outlasts a reload, and the browser's Back and Forward undo and redo it.
 - The scenes play out without parting the train, apart from Breakaway.
 

@@ -66,6 +66,12 @@ view Tiles(brush: Cargo) {
   // The wagon at which a sweep began. It loads them all from there, however fast the pointer goes.
   var sweep_from: Int? = none
 
+  // Only a mouse's own movement sweeps. A pointer also enters a tile when a finger lands on it, or
+  // when the page scrolls under it.
+  fn sweep_to(number: Int) {
+    if @sweep_from is some(from) and from != number { session.load(from, number, brush) }
+  }
+
   <div
     class="tiles"
     role="group"
@@ -82,8 +88,8 @@ view Tiles(brush: Cargo) {
         class.handbraked={is_set}
         aria-label="Wagon {number}: {cargo.name}{if is_set { ", handbrake set" } else { "" }}"
         on.click={session.load(number, number, brush)}
-        on.pointerdown={if event.button == 0 { @sweep_from = number }}
-        on.pointerenter={if @sweep_from is some(from) { session.load(from, number, brush) }}
+        on.pointerdown={if event.button == 0 and not event.touch { @sweep_from = number }}
+        on.mousemove={sweep_to(number)}
       >
         "{number}"
       </button>

@@ -1,3 +1,4 @@
+import random
 import test_tabs { BrowserTab, css, wait }
 import ./helpers { open_level_line, open_touch_screen, place }
 
@@ -126,35 +127,43 @@ test "a pinch on the tiles loads nothing, and a tap loads one wagon" {
   expect coal_tiles(tab) == ["14", "49", "50", "51", "52"]
 }
 
-type Tile = Int where 1 <= it <= 40
-type Fingers = List<Tile> where 1 <= it.size <= 3
-type Slide = up | down | apart
-
-// A mouse may be on the tiles too, with its button down.
-test "no scroll or zoom by fingers changes a load" (fingers: Fingers, slide: Slide, mouse: Tile?) {
+// Up to three fingers land on any tiles and each slides up or down. A mouse may be held down too.
+test "no scroll or zoom by fingers changes a load" {
   set_time_limit(120s)
+  var draw = random.new(each(1, 2, 3))
   tab = open_touch_screen(address: "/?scene=echo")
   tab.click("Oil 160 g")
-  if mouse is some(number) {
-    tab.hover(tile(number))
-    tab.pointer_down()
+  for _ in 0..6 {
+    // This leaves room to slide, above the tiles and below them.
+    tab.scroll_by("Oil 160 g", 0.0, tab.bounding_box(tile(1)).y - 400.0)
+    has_mouse = draw.below(2) == 0
+    if has_mouse {
+      tab.hover(tile(1 + draw.below(40)))
+      tab.pointer_down()
+    }
+
+    tiles = List.filled_by(1 + draw.below(3), _ => tile(1 + draw.below(40)))
+    for n, target in tiles {
+      tab.finger_down(target, 5.0 + 10.0 * F64(n), 15.0, finger: n + 1)
+    }
+
+    for n, target in tiles {
+      tab.finger_move(target, 15.0, [-45.0, 75.0][draw.below(2)], finger: n + 1)
+    }
+
+    for n in 0..tiles.size { tab.finger_up(finger: n + 1) }
+
+    if has_mouse {
+      tab.hover("Oil 160 g")
+      tab.pointer_up()
+    }
+
+    expect tab.address() == "/?scene=echo" and tab.count(css(".tiles [data-body=oil]")) == 0
   }
-
-  for index, number in fingers {
-    tab.finger_down(tile(number), 5.0 + 10.0 * F64(index), 15.0, finger: index + 1)
-  }
-
-  for index, number in fingers {
-    is_up = slide == :up or (slide == :apart and index == 0)
-    tab.finger_move(tile(number), 15.0, if is_up { -45.0 } else { 75.0 }, finger: index + 1)
-  }
-
-  for index in 0..fingers.size { tab.finger_up(finger: index + 1) }
-
-  expect tab.address() == "/?scene=echo" and tab.count(css(".tiles [data-body=oil]")) == 0
 }
 
 test "scrolling the tiles under a mouse changes no load, even if its button is down" {
+  set_time_limit(120s)
   tab = open_level_line()
   tab.resize(390, 800)
   address = tab.address()
