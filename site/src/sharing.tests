@@ -1,5 +1,5 @@
 import test_tabs { BrowserTab, css, wait }
-import ./helpers { open_level_line, open_page }
+import ./helpers { numbers, open_level_line, open_page, open_touch_screen }
 
 with test_tabs
 
@@ -104,4 +104,45 @@ test "keeping a change in the address doesn't set the train up again" {
   tab.press_in("Height of post 2", "up")
   wait(200ms)
   expect tab.texts(css("#hardest b")) == ["too hard"] and tab.is_focused("Height of post 2")
+}
+
+fn height_of(tab: BrowserTab, knob: Int) -> F64 {
+  numbers(tab, "[aria-label='Height of post {knob}']", "aria-valuenow")[0]
+}
+
+// Where a knob is across the whole line of Heavy tail, on a screen 820 px wide. They're all at 121
+// down, and a unit is a little under a pixel.
+fn knob_x(knob: Int) -> F64 { 22.0 + 77.6 * F64(knob - 1) }
+
+test "two fingers that slide two knobs by turns don't flood Back" {
+  set_time_limit(120s)
+  tab = open_touch_screen(
+    address: "/?railway=0.0.0.0.0.0.0.0.0.0.0-cccccccccc-14-7500-even",
+    width: 820,
+  )
+  tab.click("Handbrake")
+  own = on_show(tab)
+  tab.click("Heavy tail")
+  opened = on_show(tab)
+
+  for knob in [3, 9] {
+    tab.finger_down(css("#overview"), knob_x(knob), 121.0, finger: knob)
+  }
+
+  for move in 1..=20 {
+    for knob in [3, 9] {
+      tab.finger_move(css("#overview"), knob_x(knob), 121.0 - 2.0 * F64(move), finger: knob)
+    }
+
+    wait(100ms)
+  }
+
+  for knob in [3, 9] { tab.finger_up(finger: knob) }
+  expect [3, 9].all(knob => height_of(tab, knob).is_near(700.0, 10.0))
+
+  tab.back()
+  if on_show(tab) != opened { tab.back() }
+  expect on_show(tab) == opened
+  tab.back()
+  expect on_show(tab) == own and tab.is_visible("Wagon 3: coal, handbrake set")
 }
