@@ -110,7 +110,7 @@ fn height_of(tab: BrowserTab, knob: Int) -> F64 {
   numbers(tab, "[aria-label='Height of post {knob}']", "aria-valuenow")[0]
 }
 
-// Where a knob is across the whole line of Heavy tail, on a screen 820 px wide. They're all at 121
+// Where a knob is across the whole line, on a screen 820 px wide. At 300 mm they're all 121
 // down, and a unit is a little under a pixel.
 fn knob_x(knob: Int) -> F64 { 22.0 + 77.6 * F64(knob - 1) }
 
@@ -145,4 +145,104 @@ test "two fingers that slide two knobs by turns don't flood Back" {
   expect on_show(tab) == opened
   tab.back()
   expect on_show(tab) == own and tab.is_visible("Wagon 3: coal, handbrake set")
+}
+
+fn open_tablet() -> BrowserTab {
+  tab = open_touch_screen(
+    address: "/?railway=300.300.300.300.300.300.300.300.300.300.300-toet-10-5000-even",
+    width: 820,
+  )
+  tab.resize(820, 1400)
+  wait(200ms)
+  tab
+}
+
+// Where a finger can land.
+type Spot = knob(Int) | slider(Text) | wagon | heading
+
+// The target and the point in it, after so many moves.
+fn point_of(spot: Spot, moves: Int) -> (Text, F64, F64) {
+  way = 8.0 * F64(moves)
+  match spot {
+    :knob(number) => (css("#overview"), knob_x(number), 121.0 - way)
+    :slider(label) => (label, 60.0 + 5.0 * way, 17.0)
+    :wagon => (css("#closeup"), 410.0 + way, 90.0)
+    :heading => (css("h1"), 20.0 + way, 10.0)
+  }
+}
+
+fn land(tab: BrowserTab, finger: Int, spot: Spot) {
+  (target, x, y) = point_of(spot, 0)
+  tab.finger_down(target, x, y, finger: finger)
+}
+
+fn slide(tab: BrowserTab, finger: Int, spot: Spot, moves: Int) {
+  (target, x, y) = point_of(spot, moves)
+  tab.finger_move(target, x, y, finger: finger)
+}
+
+test "a drag is one step of Back, whatever another finger does meanwhile" {
+  set_time_limit(120s)
+  dragged = each(Spot.knob(3), Spot.slider("Free play"))
+  other = each(Spot.knob(9), Spot.slider("Wagons"), Spot.wagon, Spot.heading)
+  tab = open_tablet()
+  before = on_show(tab)
+
+  // The other finger comes and goes twice, and the first moves between each thing that it does.
+  land(tab, 1, dragged)
+  for turn in 0..2 {
+    slide(tab, 1, dragged, 2 * turn + 1)
+    land(tab, 2, other)
+    slide(tab, 1, dragged, 2 * turn + 2)
+    slide(tab, 2, other, 1)
+    slide(tab, 2, other, 0)
+    tab.finger_up(finger: 2)
+  }
+
+  slide(tab, 1, dragged, 5)
+  if dragged is :knob(number) { expect height_of(tab, number).is_near(700.0, 10.0) }
+  tab.finger_up()
+  after = on_show(tab)
+  expect after != before
+
+  tab.back()
+  expect on_show(tab) == before
+  tab.forward()
+  expect on_show(tab) == after
+}
+
+test "the next drag is a step of its own, however the last one ended" {
+  set_time_limit(120s)
+  tab = open_tablet()
+  land(tab, 1, :knob(3))
+  slide(tab, 1, :knob(3), 2)
+  if each(false, true) { tab.cancel_touch() } else { tab.finger_up() }
+
+  between = on_show(tab)
+  land(tab, 1, :knob(9))
+  slide(tab, 1, :knob(9), 2)
+  tab.finger_up()
+  expect on_show(tab) != between
+  tab.back()
+  expect on_show(tab) == between
+}
+
+test "a drag that goes on after Back or a new scene doesn't overwrite the railway before it" {
+  set_time_limit(120s)
+  tab = open_tablet()
+  var before = on_show(tab)
+  land(tab, 1, :knob(3))
+  slide(tab, 1, :knob(3), 1)
+  if each(false, true) {
+    tab.back()
+  } else {
+    before = on_show(tab)
+    tab.press_in("Heavy tail", "enter")
+  }
+
+  slide(tab, 1, :knob(3), 2)
+  tab.finger_up()
+  expect height_of(tab, 3).is_near(460.0, 10.0)
+  tab.back()
+  expect on_show(tab) == before
 }
