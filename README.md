@@ -57,8 +57,9 @@ are experimental, and this one has only been tried in Chromium.
 The seven scenes along the top each show one thing that slack does, and replace the track and the
 train. The address keeps the track, the loads, the handbrakes and the free play, so a reload stands
 the same train back at its start, and Copy link shares it. The browser's Back undoes a change or a
-scene in the same way. Nothing else is saved. A link whose track is too steep is eased to fit, and a
-capital letter in its loads is a wagon with its handbrake set.
+scene in the same way. A drag of a knob or a slider is one step of Back, together with any other
+change that's made before the last finger leaves them. Nothing else is saved. A link whose track is
+too steep is eased to fit, and a capital letter in its loads is a wagon with its handbrake set.
 
 A train that's stood back at its start is whole, with its lever at Off and its air brakes released.
 Its handbrakes stay set, and hold from the first moment. The Braking scene then runs its train for
@@ -162,6 +163,7 @@ These are **only tested**.
 - **Scrolling or zooming never changes a load,** with up to three fingers on the tiles, or with a
   mouse that's held down on them.
 - Each kind of change outlasts a reload, and the browser's Back and Forward undo and redo it.
+- **One drag of a knob or a slider is one step of Back,** whatever a second finger does.
 - The scenes play out without parting the train, apart from Breakaway.
 
 The sound is run by a test, but nobody has listened to it.

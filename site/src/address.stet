@@ -7,9 +7,36 @@ import ./scenes { Scene }
 
 pub fn of_layout(layout: Layout) -> Href { "?railway={link.write(layout)}" }
 
-// Changes that have the same `control` make one step back, until the pointer is next pressed.
+// The pointers that are on a knob or a slider, and whether they've made their step back yet.
+var dragging = Set<Int>()
+var has_drag_stepped = false
+
+pub fn begin_drag(event: PointerEvent) {
+  if event.button == 0 { @dragging.add(event.id) }
+}
+
+pub fn end_drag(event: PointerEvent) {
+  @dragging.swap_remove(event.id)
+  if @dragging.is_empty() { end_drags() }
+}
+
+pub fn end_drags() {
+  @dragging = Set()
+  @has_drag_stepped = false
+}
+
+// All that changes during a drag is one step back, however many fingers join in. Otherwise changes
+// that have the same `control` make one step, until a pointer is next pressed.
 pub fn keep_layout(layout: Layout, control: Str) {
-  if layout_code() != link.write(layout) { router.step(of_layout(layout), name: control) }
+  if layout_code() == link.write(layout) { return }
+
+  // After Back, the address is an earlier step's, which mustn't be overwritten.
+  if @has_drag_stepped and router.arrival != :back_forward {
+    router.replace(of_layout(layout))
+  } else {
+    router.step(of_layout(layout), name: control)
+    @has_drag_stepped = not @dragging.is_empty()
+  }
 }
 
 pub fn keep_scene(next: Scene) {

@@ -1,5 +1,6 @@
 // A toy freight train whose couplings have free play.
 import widgets/toasts
+import ./address
 import ./chart { Chart }
 import ./closeup { CloseUp }
 import ./guide { Guide }
@@ -11,7 +12,13 @@ import ./toolbar { Toolbar }
 import ./yard { Yard }
 
 view Page() {
-  <main class="light" on.keydown={keys.press(event)} on.keyup={keys.release(event)}>
+  <main
+    class="light"
+    on.keydown={keys.press(event)}
+    on.keyup={keys.release(event)}
+    on.pointerup={address.end_drag(event)}
+    on.pointercancel={address.end_drag(event)}
+  >
     <header>
       <h1>"Slack in a Freight Train"</h1>
       <SceneButtons/>

@@ -228,6 +228,7 @@ task let_go_on_leaving {
   loop {
     await Window.wait_for(["blur"])
     drop_everything()
+    address.end_drags()
   }
 }
 

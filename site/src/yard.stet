@@ -1,4 +1,5 @@
 // Where the train is made up: its length, its free play and its loads.
+import ./address
 import ./coupling
 import ./session
 import ./sharing { ShareButton }
@@ -25,6 +26,7 @@ pub view Yard() {
         min="1"
         max={train.max_wagons}
         value={Int(@loads.size)}
+        on.pointerdown={address.begin_drag(event)}
         on.input={session.set_length(value, @brush)}
       />
       <b>"{@loads.size}"</b>
@@ -35,6 +37,7 @@ pub view Yard() {
         min="0"
         max={coupling.max_play}
         value={@play}
+        on.pointerdown={address.begin_drag(event)}
         on.input={session.set_play(value)}
       />
       <b>"{@play} mm"</b>
