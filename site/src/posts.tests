@@ -1,5 +1,5 @@
 import test_tabs { BrowserTab, css, role, wait }
-import ./helpers { numbers, open_level_line }
+import ./helpers { hanging_train, numbers, open_level_line, open_touch_screen }
 
 with test_tabs
 
@@ -58,4 +58,36 @@ test "the left and right keys move a post by as little as a pointer can" {
   tab = open_level_line()
   tab.press_in("Height of post 6", key)
   expect heights(tab)[2] == level
+}
+
+// Where the middle of an element is, in the units of the whole line. On a phone, 8 px is 9 units.
+fn middle_of(tab: BrowserTab, selector: Str) -> (F64, F64) {
+  (frame, box) = (tab.bounding_box(css("#overview")), tab.bounding_box(css(selector)))
+  unit = frame.width / numbers(tab, "#overview", "viewBox")[2]
+  ((box.x + box.width / 2.0 - frame.x) / unit, (box.y + box.height / 2.0 - frame.y) / unit)
+}
+
+test "on a phone, a finger drags the same wagon down a steep hill as a mouse does" {
+  set_time_limit(120s)
+  tab = open_touch_screen(address: "/?railway={hanging_train}")
+  address = tab.address()
+  (x, y) = middle_of(tab, "#overview [data-vehicle='{each(6, 7, 8, 9)}'] rect")
+  tab.point_at(css("#overview"), x, y)
+  tab.pointer_down()
+  by_mouse = tab.texts(css("#chosen"))
+  tab.pointer_up()
+
+  tab.type("Chosen wagon", "0")
+  tab.finger_down(css("#overview"), x, y)
+  tab.finger_move(css("#overview"), x - 28.0, y + 22.5)
+  expect tab.address() == address
+  expect tab.count(css("#overview .band")) == 1 and tab.texts(css("#chosen")) == by_mouse
+}
+
+test "on a phone, a finger on the knob under those wagons still bends the track" {
+  tab = open_touch_screen(address: "/?railway={hanging_train}")
+  (x, y) = middle_of(tab, "[aria-label='Height of post 6'] .face")
+  tab.finger_down(css("#overview"), x, y)
+  tab.finger_move(css("#overview"), x, y + 22.5)
+  expect heights(tab)[2] == "475" and tab.count(css(".band")) == 0
 }
