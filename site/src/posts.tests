@@ -91,3 +91,55 @@ test "on a phone, a finger on the knob under those wagons still bends the track"
   tab.finger_move(css("#overview"), x, y + 22.5)
   expect heights(tab)[2] == "475" and tab.count(css(".band")) == 0
 }
+
+// Each has a width and an address. A narrow screen steepens a slope, and brings a knob nearer to
+// it.
+const hillsides: List<(Int, Text)> = [
+  (390, "/?scene=runaway"),
+  (320, "/?railway=0.0.0.0.350.700.1000.1000.1000.1000.1000-CCCCCCCCCCCCCCCCCCCC-10-4500-even"),
+  (390, "/?railway=1000.1000.1000.1000.650.300.0.0.0.0.0-CCCCCCCCCCCCCCCCCCCC-10-4500-even"),
+  (820, "/?railway=0.0.0.0.350.700.350.700.700.700.700-CCCCCCCCCCCCCCCCCCCC-10-4900-even"),
+]
+
+// The train stands still where it is, with no brake's wedge in the way.
+fn open_hillside() -> BrowserTab {
+  (width, address) = each(hillsides)
+  tab = open_touch_screen(address: address, width: width)
+  tab.click("Pause")
+  tab.click("Release all handbrakes")
+  tab
+}
+
+test "a finger on any wagon takes hold of the train, and never bends the track" {
+  set_time_limit(120s)
+  tab = open_hillside()
+  address = tab.address()
+  for number in 0..tab.count(css("#overview .vehicle")) {
+    // This is where it stands on the rail, which is as near to a knob as it gets.
+    foot = numbers(tab, "#overview [data-vehicle='{number}']", "transform")
+    tab.finger_down(css("#overview"), foot[0], foot[1])
+    tab.finger_move(css("#overview"), foot[0], foot[1] - 20.0)
+    expect tab.address() == address and tab.count(css("#overview .band")) == 1
+    expect tab.value("Chosen wagon") == "{number}"
+    tab.finger_up()
+  }
+}
+
+test "a finger on a knob bends the track, even at the edge that is nearest to the wagons" {
+  set_time_limit(120s)
+  tab = open_hillside()
+  for post in [5, 6, 9] {
+    knob = "[aria-label='Height of post {post}']"
+    for (across, down) in [(-6.0, -6.0), (6.0, -6.0)] {
+      level = numbers(tab, knob, "aria-valuenow")[0]
+      (x, y) = middle_of(tab, "{knob} .face")
+      way = if level < 500.0 { 1.0 } else { -1.0 }
+      tab.finger_down(css("#overview"), x + across, y + down)
+      tab.finger_move(css("#overview"), x + across, y + down - 20.0 * way)
+      expect numbers(tab, knob, "aria-valuenow")[0].is_near(level + 200.0 * way, 2.0)
+      expect tab.count(css(".band")) == 0
+      tab.finger_move(css("#overview"), x + across, y + down)
+      tab.finger_up()
+    }
+  }
+}
