@@ -42,7 +42,7 @@ are experimental, and this one has only been tried in Chromium.
   parts press on each other, and their own jostling doesn't couple them up. Pushing its parted halves
   together with the engine or a hand does, unless that push was already going on when you uncoupled.
 - **Bend the track** by the knobs under it, with a pointer or the arrow keys. Up and down move a post
-  by 50 mm, and left and right by 10.
+  by 50 mm, and left and right by 10. A finger that's nearer to a wagon than to a knob takes the wagon.
 - **Make up the train** from 1 to 60 wagons, with four loads and 0 to 16 mm of free play. Changing
   its length or its free play stands it back at its start, as Reset does. Wagons that you cut off
   come back with their loads and handbrakes, until you open another railway or reload. A mouse can
@@ -164,6 +164,8 @@ These are **only tested**.
   mouse that's held down on them.
 - Each kind of change outlasts a reload, and the browser's Back and Forward undo and redo it.
 - **One drag of a knob or a slider is one step of Back,** whatever a second finger does.
+- **A finger on a wagon never bends the track,** and one on a knob does, on the steepest hills and on
+  screens from 320 px wide.
 - The scenes play out without parting the train, apart from Breakaway.
 
 The sound is run by a test, but nobody has listened to it.

@@ -10,6 +10,9 @@ const margin = 22.0
 const floor = 130.0
 const lift = 0.1
 
+// The middle of a wagon is drawn this far above the rail.
+const wagon_middle = 4.75
+
 // How far across the picture a millimeter goes.
 pub live scale = (screen.width - 2.0 * margin) / F64(track.length)
 
@@ -21,7 +24,14 @@ pub fn place_at(x: F64, y: F64) -> Pose {
 }
 
 // On a narrow screen the line is squeezed sideways, which makes its slopes steeper.
+fn tilt(pose: Pose) -> F64 { -(pose.slope.tan() * lift / @scale).atan() }
+
 pub fn placement(pose: Pose) -> Text {
-  degrees = -(pose.slope.tan() * lift / @scale).atan().to_degrees()
-  "translate({x_of(pose)} {y_of(pose)}) rotate({degrees.round_to(1)})"
+  "translate({x_of(pose)} {y_of(pose)}) rotate({tilt(pose).to_degrees().round_to(1)})"
+}
+
+// How far a point of the picture is from the middle of a wagon that stands at `pose`.
+pub fn distance_to_wagon(pose: Pose, x: F64, y: F64) -> F64 {
+  angle = tilt(pose)
+  (x_of(pose) + wagon_middle * angle.sin() - x).hypot(y_of(pose) - wagon_middle * angle.cos() - y)
 }

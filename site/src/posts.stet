@@ -2,6 +2,7 @@
 import page
 import ./address
 import ./plan { height, x_of, y_of }
+import ./rail { Pose }
 import ./screen
 import ./session
 import ./track { Post }
@@ -25,6 +26,9 @@ view Knob(post: Post) {
   live pose = session.rail.at_post(post)
 
   fn pick_up(event: PointerEvent) {
+    // A browser gives a knob the touches that land near it too, even one that's on a wagon.
+    if event.touch and is_nearer_a_wagon(event, @pose) { return }
+
     // A wagon overhead mustn't be picked up too.
     event.stop_propagation()
     if event.button != 0 { return }
@@ -72,9 +76,20 @@ view Knob(post: Post) {
   </g>
 }
 
-// How high a pointer is, in the track's millimeters. An event's own `y` is measured from the knob,
-// which moves, so this measures from the picture.
-fn pointer_height(event: PointerEvent) -> F64 {
+// Where a pointer is in the picture. An event's own `x` and `y` are measured from the knob, which
+// moves.
+fn point(event: PointerEvent) -> (F64, F64) {
   frame = page.rect("#overview") else panic("the knobs are drawn in the overview")
-  plan.place_at(0.0, (event.client_y - frame.y) * screen.width / frame.width).height
+  zoom = screen.width / frame.width
+  ((event.client_x - frame.x) * zoom, (event.client_y - frame.y) * zoom)
+}
+
+// How high a pointer is, in the track's millimeters.
+fn pointer_height(event: PointerEvent) -> F64 { plan.place_at(0.0, point(event).1).height }
+
+// Whether a pointer is nearer to some wagon than to the knob that hangs from `pose`.
+fn is_nearer_a_wagon(event: PointerEvent, pose: Pose) -> Bool {
+  (x, y) = point(event)
+  to_knob = (x_of(pose) - x).hypot(y_of(pose) + drop - y)
+  session.poses.any(wagon => plan.distance_to_wagon(wagon, x, y) < to_knob)
 }
