@@ -138,6 +138,21 @@ test "a key that was already pushing the wagon doesn't couple it up again" {
   expect tab.is_disabled("Uncouple") and wedged(tab) == [3, 4]
 }
 
+test "a key couples wagons up while the engine is backing far away" {
+  set_time_limit(120s)
+  tab = open_level_train(wagons: 10)
+  uncouple(tab, 1)
+  tab.click("Ahead")
+  wait(8s)
+  tab.click("Back")
+  uncouple(tab, 6)
+  tab.key_down("z")
+  wait(1s)
+  tab.key_up("z")
+  wait(1s)
+  expect news(tab) == ["The train has parted behind the engine."] and tab.is_enabled("Uncouple")
+}
+
 type Restart = length | play | scene | back
 
 test "whatever else stands the train back at its start makes it whole too" {

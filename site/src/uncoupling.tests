@@ -1,7 +1,7 @@
 // Whole railways that are uncoupled by hand.
 import ./coupling { millimeter, newton }
 import ./helpers { braked, hanging_train, level_train, railway_at, span }
-import ./railway { Hand, Layout, Railway }
+import ./railway { Hand, Layout, Railway, Throttle }
 
 // How many millimeters a vehicle has gone ahead, which is to the left.
 fn gone(before: Railway, after: Railway, number: Int) -> Int {
@@ -188,4 +188,56 @@ test "an engine that's backing far away doesn't couple up wagons that lean on ea
   railway.throttle = :back
   railway.run(1000)
   expect railway.partings() == [1] and railway.train.coupling(3).latch == :pressed
+}
+
+// The engine stands about 2 m ahead of its ten wagons.
+fn engine_far_ahead() -> Railway {
+  var railway = level_train(wagons: 10)
+  railway.uncouple(1)
+  railway.throttle = :ahead
+  railway.run(8000)
+  railway
+}
+
+test "a hand couples wagons up, whether or not the engine is backing far away" {
+  var railway = engine_far_ahead()
+  railway.throttle = each(Throttle.off, Throttle.back)
+  railway.uncouple(6)
+  railway.run(1000, hand: Hand { vehicle: 6, effort: -200 })
+  railway.run(1000)
+  expect railway.undone() == [1]
+}
+
+test "a nudge doesn't couple wagons up, whether or not the engine is backing far away" {
+  var railway = engine_far_ahead()
+  railway.uncouple(6)
+  railway.run(200)
+  railway.throttle = each(Throttle.off, Throttle.back)
+  railway.run(200)
+  railway.nudge(6, :left)
+  railway.run(2000)
+  expect railway.partings() == [1, 6]
+}
+
+test "an engine's push is new when it arrives, so it couples up the whole train" {
+  var railway = engine_far_ahead()
+  railway.throttle = :back
+  railway.uncouple(6)
+  railway.run(9000)
+  expect railway.undone() == []
+  railway.run(3000)
+  railway.throttle = :ahead
+  railway.run(4000)
+  expect railway.undone() == []
+}
+
+test "a push goes on through wagons that are uncoupled and haven't drawn clear" {
+  var railway = level_train(wagons: 10, middle: 4000)
+  railway.throttle = :back
+  railway.run(2000)
+  railway.uncouple(6)
+  railway.run(200)
+  railway.uncouple(3)
+  railway.run(4000)
+  expect railway.undone() == [3, 6] and railway.throttle == :back
 }
