@@ -115,6 +115,12 @@ pub fn Train.uncouple(edit self, number: Int, drives: [Drive] = []) {
 
   claim is_uncoupled_at(self, old self, number)
 
+  // Only its own pressure, or a push that reaches it, keeps the next push from counting as new.
+  claim if (old @latches)[number - 1] == :coupled {
+    (@latches[number - 1] == :pressed)
+      == (coupling.is_squeezed(@coupling(number)) or feels_push(old @latches, number, drives))
+  }
+
   joint = @coupling(number)
   if joint.latch == :coupled {
     @latches[number - 1] = joint.lifted_latch(is_pushed(number, drives))
@@ -124,6 +130,19 @@ pub fn Train.uncouple(edit self, number: Int, drives: [Drive] = []) {
 // Whether a drive is moving the vehicles on one side of this coupling toward those on the other.
 fn is_pushed(number: Int, drives: [Drive]) -> Bool {
   drives.any(drive => if drive.vehicle < number { drive.speed > 0 } else { drive.speed < 0 })
+}
+
+// A drive counts as pushing at a coupling if it's heading that way, and no other coupling between
+// them is torn or has been drawn clear.
+spec fn feels_push(latches: [Latch], number: Int, drives: [Drive]) -> Bool {
+  any drive in drives {
+    ((drive.vehicle < number and drive.speed > 0) or (drive.vehicle >= number and drive.speed < 0))
+      and every other in 1..=latches.size {
+        if drive.vehicle < other < number or number < other <= drive.vehicle {
+          latches[other - 1] is :coupled | :lifted | :pressed
+        }
+      }
+  }
 }
 
 // Whether this coupling is undone, without being torn, and nothing else has changed.
@@ -193,7 +212,18 @@ pub fn Train.step(edit self, track: Track, drives: [Drive], brakes: [Brake]) {
   // A whole coupling parts just if it would now be pulling with over 6 N, and a parted one latches
   // just if its halves have met. A lifted pin waits until they've been clear, or are pushed.
   claim every n in 1..@vehicles.size {
-    is_latched_rightly(@coupling(n), (old @latches)[n - 1], is_pushed(n, drives))
+    is_latched_rightly(@coupling(n), (old @latches)[n - 1], feels_push(old @latches, n, drives))
+  }
+
+  // Whatever is done on one side of a gap, no lifted pin on its other side couples up.
+  claim every gap in 1..@vehicles.size {
+    every n in 1..@vehicles.size {
+      if (old @latches)[gap - 1] is :torn | :clear
+          and (old @latches)[n - 1] is :lifted | :pressed
+          and drives.all(drive => (drive.vehicle < gap) == (gap < n)) {
+        @latches[n - 1] != :coupled
+      }
+    }
   }
 
   // Time never uncouples a wagon, and never tears one that has been uncoupled.
@@ -214,7 +244,11 @@ pub fn Train.step(edit self, track: Track, drives: [Drive], brakes: [Brake]) {
 
     // Each was judged from its own old latch.
     invariant every done in 1..n {
-      is_latched_rightly(@coupling(done), (old @latches)[done - 1], is_pushed(done, drives))
+      is_latched_rightly(
+        @coupling(done),
+        (old @latches)[done - 1],
+        feels_push(old @latches, done, drives),
+      )
     }
 
     // The rest haven't been touched.
@@ -246,6 +280,9 @@ spec fn is_latched_rightly(now: Coupling, was: Latch, is_pushed: Bool) -> Bool {
     :lifted | :pressed => now.latch != :torn
       and (now.latch == :clear) == (2 * now.extension > (now.play + 20) * millimeter)
       and (now.latch == :coupled) == (was == :lifted and is_pushed and coupling.is_squeezed(now))
+      and if now.latch is :lifted | :pressed {
+        (now.latch == :pressed) == (coupling.is_squeezed(now) or (was == :pressed and is_pushed))
+      }
   }
 }
 
