@@ -41,6 +41,7 @@ are experimental, and this one has only been tried in Chromium.
   drawn 10 mm past its free play, its pin stays lifted: it never pulls, it's bunched whenever the two
   parts press on each other, and their own jostling doesn't couple them up. Pushing its parted halves
   together with the engine or a hand does, unless that push was already going on when you uncoupled.
+  A push counts only if no other coupling on its way is torn or has been drawn clear.
 - **Bend the track** by the knobs under it, with a pointer or the arrow keys. Up and down move a post
   by 50 mm, and left and right by 10. A finger that's nearer to a wagon than to a knob takes the wagon.
 - **Make up the train** from 1 to 60 wagons, with four loads and 0 to 16 mm of free play. Changing
@@ -95,8 +96,9 @@ railway.stet and recorder.stet.
   can't pull or tear until it has coupled up. No step of the train's motion uncouples a wagon.
 - **Only a push couples up what has just been uncoupled,** until it has been drawn over 10 mm past its
   free play. The push has to be a new one, from the engine or a hand, that closes up parted halves.
-  Deciding whether there's such a push isn't proved, and goes wrong when the engine is backing
-  elsewhere on the line (see REVIEWS.md).
+- **A push never counts across a coupling that's torn or drawn clear.** The engine or a hand is
+  pushing at a coupling just when it's driving toward it, with no such coupling between them as the
+  step begins. That Uncouple is told of the throttle and the hand is only tested.
 - A nudge, a snatch or a new load changes no vehicle but the one that it's for, and a bend changes
   none. As time runs, only the engine with its throttle open and a vehicle that's held are driven.
 - The throttle shuts itself off just when the engine, or a wagon that hasn't parted from it, is on

@@ -123,14 +123,22 @@ pub fn Train.uncouple(edit self, number: Int, drives: [Drive] = []) {
 
   joint = @coupling(number)
   if joint.latch == :coupled {
-    @latches[number - 1] = joint.lifted_latch(is_pushed(number, drives))
+    @latches[number - 1] = joint.lifted_latch(is_pushed(@latches, number, drives))
   }
 }
 
 // Whether a drive is moving the vehicles on one side of this coupling toward those on the other.
-fn is_pushed(number: Int, drives: [Drive]) -> Bool {
-  drives.any(drive => if drive.vehicle < number { drive.speed > 0 } else { drive.speed < 0 })
+fn is_pushed(latches: [Latch], number: Int, drives: [Drive]) -> Bool {
+  claim result == feels_push(latches, number, drives)
+
+  drives.any(drive => if drive.vehicle < number {
+    drive.speed > 0 and not has_gap(latches[drive.vehicle..number - 1])
+  } else {
+    drive.speed < 0 and not has_gap(latches[number..drive.vehicle])
+  })
 }
+
+fn has_gap(latches: [Latch]) -> Bool { latches.any(latch => latch is :torn | :clear) }
 
 // A drive counts as pushing at a coupling if it's heading that way, and no other coupling between
 // them is torn or has been drawn clear.
@@ -238,6 +246,9 @@ pub fn Train.step(edit self, track: Track, drives: [Drive], brakes: [Brake]) {
   prove momentum(@vehicles)
     == range_list(0, @vehicles.size).sum(n => @vehicles[n].body.grams() * speeds[n])
   @collide()
+
+  // A push gets as far as it could when this step began, whichever end of the train it comes from.
+  were = copy @latches
   for n in 1..=@wagon_count() {
     // The couplings that are done bear their load.
     invariant every done in 1..n { @coupling(done).force() <= coupling.strength }
@@ -254,9 +265,9 @@ pub fn Train.step(edit self, track: Track, drives: [Drive], brakes: [Brake]) {
     // The rest haven't been touched.
     invariant every left in n..@vehicles.size { @latches[left - 1] == (old @latches)[left - 1] }
 
-    // A push means nothing to a whole coupling, and this runs for each of them every millisecond.
+    // A push matters only to a lifted pin, and this runs for each coupling every millisecond.
     joint = @coupling(n)
-    @latches[n - 1] = joint.next_latch(is_pushed: joint.latch != :coupled and is_pushed(n, drives))
+    @latches[n - 1] = joint.next_latch(is_pushed: joint.latch is :lifted | :pressed and is_pushed(were, n, drives))
   }
 }
 
