@@ -1,5 +1,5 @@
 import test_tabs { css, open_blank_tab, wait }
-import ./helpers { open_page, place }
+import ./helpers { leaning_train, open_page, place }
 
 with test_tabs
 
@@ -31,9 +31,7 @@ test "the brakes' controls are all on a phone's screen, and the page explains th
 
 test "the page explains uncoupling, and its button and caption move nothing on any screen" {
   set_time_limit(120s)
-  tab = open_page(
-    address: "/?railway=0.0.0.100.400.700.1000.1000.1000.1000.1000-CCcccccccc-10-4500-even"
-  )
+  tab = open_page(address: "/?railway={leaning_train}")
   tab.resize(each(360, 700, 1000), 800)
   wait(200ms)
   (button, handbrake) = (tab.bounding_box("Uncouple"), tab.bounding_box("Handbrake"))

@@ -89,3 +89,6 @@ pub fn braked(railway: Railway) -> List<Int> {
 
 // Ten coal wagons hang on a hill from the handbrakes of the last two.
 pub const hanging_train = "0.0.0.100.400.700.1000.1000.1000.1000.1000-ccccccccCC-10-4500-even"
+
+// On the same hill, they lean on the handbrakes of the first two.
+pub const leaning_train = "0.0.0.100.400.700.1000.1000.1000.1000.1000-CCcccccccc-10-4500-even"

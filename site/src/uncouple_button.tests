@@ -1,7 +1,7 @@
 import test_tabs { BrowserTab, becomes_true, css, wait }
 import ./helpers {
-  hanging_train, numbers, open_level_train, open_page, place, set_lever, settings, span, time_on,
-  wedged,
+  hanging_train, leaning_train, numbers, open_level_train, open_page, place, set_lever, settings,
+  span, time_on, wedged,
 }
 
 with test_tabs
@@ -151,6 +151,23 @@ test "a key couples wagons up while the engine is backing far away" {
   tab.key_up("z")
   wait(1s)
   expect news(tab) == ["The train has parted behind the engine."] and tab.is_enabled("Uncouple")
+}
+
+test "the caption tells of a parting and of couplings that are still bunched" {
+  set_time_limit(120s)
+  tab = open_page(address: "/?railway={leaning_train}")
+  uncouple(tab, 1)
+  tab.click("Ahead")
+  wait(2s)
+  uncouple(tab, 5)
+  wait(1s)
+  parting = "The train has parted behind the engine."
+  expect news(tab) == [parting, "It's uncoupled between wagons 4 and 5, but still bunched."]
+  expect tab.texts(css(".tally li"))[2..4] == ["9 bunched", "1 parted"]
+
+  uncouple(tab, 8)
+  wait(1s)
+  expect news(tab) == [parting, "It's uncoupled in 2 places, but still bunched."]
 }
 
 type Restart = length | play | scene | back

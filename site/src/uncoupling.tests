@@ -1,6 +1,6 @@
 // Whole railways that are uncoupled by hand.
 import ./coupling { millimeter, newton }
-import ./helpers { braked, hanging_train, level_train, railway_at, span }
+import ./helpers { braked, hanging_train, leaning_train, level_train, railway_at, span }
 import ./railway { Hand, Layout, Railway, Throttle }
 
 // How many millimeters a vehicle has gone ahead, which is to the left.
@@ -74,7 +74,7 @@ test "a standing train stays parted where it's slack, and the engine leaves the 
 }
 
 test "wagons that lean on an uncoupled coupling are held up by it, until the front is drawn away" {
-  start = railway_at("0.0.0.100.400.700.1000.1000.1000.1000.1000-CCcccccccc-10-4500-even")
+  start = railway_at(leaning_train)
   var railway = copy start
   railway.uncouple(3)
   expect railway.train.coupling(3).force() == start.train.coupling(3).force() < 0
@@ -181,7 +181,7 @@ test "a push that was going on at the uncoupling doesn't undo it, but the next o
 }
 
 test "an engine that's backing far away doesn't couple up wagons that lean on each other" {
-  var railway = railway_at("0.0.0.100.400.700.1000.1000.1000.1000.1000-CCcccccccc-10-4500-even")
+  var railway = railway_at(leaning_train)
   for wagon in [1, 3] { railway.uncouple(wagon) }
 
   railway.run(3000)
