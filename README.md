@@ -36,7 +36,9 @@ are experimental, and this one has only been tried in Chromium.
   as many places as you like. The engine can then draw the front part away. That coupling is parted,
   and the air pipe is broken there, but Hardest pull keeps its figure. Uncouple moves nothing, ends
   no pause and changes no other control. It's disabled for the engine, and for a wagon that's
-  already parted or uncoupled. The address doesn't keep it.
+  already parted or uncoupled. The address doesn't keep it. The caption tells of the couplings that
+  have parted and of those that are uncoupled but still bunched, with the place of one or the count
+  of several.
 - **Couple up again** by bringing the two parts back together. Until an uncoupled coupling has been
   drawn 10 mm past its free play, its pin stays lifted: it never pulls, it's bunched whenever the two
   parts press on each other, and their own jostling doesn't couple them up. Pushing its parted halves
@@ -168,6 +170,7 @@ These are **only tested**.
 - **One drag of a knob or a slider is one step of Back,** whatever a second finger does.
 - **A finger on a wagon never bends the track,** and one on a knob does, on the steepest hills and on
   screens from 320 px wide.
+- The caption tells of every coupling that's parted or uncoupled, and keeps its height from 320 px wide.
 - The scenes play out without parting the train, apart from Breakaway.
 
 The sound is run by a test, but nobody has listened to it.

@@ -54,14 +54,18 @@ view SceneButtons() {
 
 view Caption() {
   live partings = session.railway.partings()
-  live undone = session.railway.undone()
+  live bunched = session.railway.undone().filter(number => not @partings.has(number))
 
   <p class="caption" role="status">
     if not @partings.is_empty() {
       <b data-state="parted">"The train has parted {place_of(@partings)}."</b>
-      " Push it together to couple up, or press Reset."
-    } else if not @undone.is_empty() {
-      <b data-state="bunched">"The train is uncoupled {place_of(@undone)}, but still bunched."</b>
+      if @bunched.is_empty() {
+        " Push it together to couple up, or press Reset."
+      } else {
+        " " <b data-state="bunched">"It's uncoupled {place_of(@bunched)}, but still bunched."</b>
+      }
+    } else if not @bunched.is_empty() {
+      <b data-state="bunched">"The train is uncoupled {place_of(@bunched)}, but still bunched."</b>
       " Draw the front away to part it."
     } else if session.scene is some(scene) {
       "{scenes.caption(scene)}"
