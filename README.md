@@ -10,13 +10,9 @@ are experimental, and this one has only been tried in Chromium.
 
 ## Open questions
 
-- **Should a coupling that's uncoupled while it's bunched be shown as parted at once?** It's shown
-  as bunched until the pressure comes off, since a parted coupling passes no force, and those wagons
-  would run into each other. It can't pull, its air pipe is broken, and the caption says that it's
-  uncoupled.
-- **Should a rattle couple up what has just been uncoupled?** It doesn't, until the halves have once
-  been 10 mm clear. If any bump did, Uncouple would often undo itself on a moving train, or on one
-  whose brakes are coming off.
+- **Should a scroll that begins on a slider leave it alone?** Chromium moves a slider to a finger as
+  soon as that lands, so such a scroll can change the train's length or its free play. No wagon's
+  load changes, and Back undoes it. The sliders are left as the browser has them.
 
 ## How to play
 
@@ -34,16 +30,18 @@ are experimental, and this one has only been tried in Chromium.
   brake's control ends a pause.
 - **Uncouple the chosen wagon** from the one ahead with Uncouple, or U, standing or moving, and in
   as many places as you like. The engine can then draw the front part away. That coupling is parted,
-  and the air pipe is broken there, but Hardest pull keeps its figure. Uncouple moves nothing, ends
-  no pause and changes no other control. It's disabled for the engine, and for a wagon that's
-  already parted or uncoupled. The address doesn't keep it. The caption tells of the couplings that
-  have parted and of those that are uncoupled but still bunched, with the place of one or the count
-  of several.
+  or if it was bunched, it's shown as bunched until the pressure comes off. The air pipe is broken
+  there, but Hardest pull keeps its figure. Uncouple moves nothing, ends no pause and changes no other
+  control. It's disabled for the engine, and for a wagon that's already parted or uncoupled. The
+  address doesn't keep it. The caption tells of the couplings that have parted and of those that are
+  uncoupled but still bunched, with the place of one or the count of several.
 - **Couple up again** by bringing the two parts back together. Until an uncoupled coupling has been
   drawn 10 mm past its free play, its pin stays lifted: it never pulls, it's bunched whenever the two
-  parts press on each other, and their own jostling doesn't couple them up. Pushing its parted halves
+  parts press on each other, and a rattle or a nudge doesn't couple them up. Pushing its parted halves
   together with the engine or a hand does, unless that push was already going on when you uncoupled.
-  A push counts only if no other coupling on its way is torn or has been drawn clear.
+  So one that was uncoupled while bunched has to part first. A push counts only if no other coupling
+  on its way is torn or has been drawn clear. Parts that draw clear and run together couple up, even
+  just after Uncouple on a moving train.
 - **Bend the track** by the knobs under it, with a pointer or the arrow keys. Up and down move a post
   by 50 mm, and left and right by 10. A finger that's nearer to a wagon than to a knob takes the wagon.
 - **Make up the train** from 1 to 60 wagons, with four loads and 0 to 16 mm of free play. Changing
@@ -169,11 +167,13 @@ These are **only tested**.
 - Each kind of change outlasts a reload, and the browser's Back and Forward undo and redo it.
 - **One drag of a knob or a slider is one step of Back,** whatever a second finger does.
 - **A finger on a wagon never bends the track,** and one on a knob does, on the steepest hills and on
-  screens from 320 px wide.
+  screens from 320 px wide. On a narrow screen's steep slope, a finger or a mouse may take the wagon
+  next to the one that it's on.
 - The caption tells of every coupling that's parted or uncoupled, and keeps its height from 320 px wide.
 - The scenes play out without parting the train, apart from Breakaway.
 
-The sound is run by a test, but nobody has listened to it.
+The sound is run by a test, but nobody has listened to it. Touch is emulated in Chromium, and hasn't
+been tried on a real phone.
 
 ## The code
 

@@ -1,5 +1,8 @@
 # Reviews
 
+Bugs 1, 3, 6, 7 and 8 have been fixed, and bugs 2, 4, 5 and 9 to 12 are open. The owner has settled the
+three questions as the page behaved, and README.md has those rules.
+
 ## 2027-01-09, at 084cbcc
 
 I played the served page in Chromium with real keys and a mouse: uncoupling standing, moving, leaning
