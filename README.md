@@ -43,7 +43,7 @@ are experimental, and this one has only been tried in Chromium.
   on its way is torn or has been drawn clear. Parts that draw clear and run together couple up, even
   just after Uncouple on a moving train.
 - **Bend the track** by the knobs under it, with a pointer or the arrow keys. Up and down move a post
-  by 50 mm, and left and right by 10. A finger that's nearer to a wagon than to a knob takes the wagon.
+  by 50 mm, and left and right by 10. A knob doesn't take a finger that's nearer to a wagon.
 - **Make up the train** from 1 to 60 wagons, with four loads and 0 to 16 mm of free play. Changing
   its length or its free play stands it back at its start, as Reset does. Wagons that you cut off
   come back with their loads and handbrakes, until you open another railway or reload. A mouse can

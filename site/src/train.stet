@@ -267,7 +267,8 @@ pub fn Train.step(edit self, track: Track, drives: [Drive], brakes: [Brake]) {
 
     // A push matters only to a lifted pin, and this runs for each coupling every millisecond.
     joint = @coupling(n)
-    @latches[n - 1] = joint.next_latch(is_pushed: joint.latch is :lifted | :pressed and is_pushed(were, n, drives))
+    @latches[n - 1] =
+      joint.next_latch(is_pushed: joint.latch is :lifted | :pressed and is_pushed(were, n, drives))
   }
 }
 
