@@ -1,5 +1,5 @@
 import test_tabs { BrowserTab, css, open_blank_tab, wait }
-import ./helpers { leaning_train, open_page, place, span }
+import ./helpers { leaning_train, open_page, place, span, wedged }
 
 with test_tabs
 
@@ -109,4 +109,23 @@ test "the caption tells of every coupling that's undone, whatever the mix, and k
   }
 
   expect tops(tab) == before
+}
+
+test "the README's example runs as shown" {
+  tab = open_page()
+  tab.click("There and back")
+  wait(5s)
+  expect tab.count(css(".paper [data-state=stretched]")) > 0
+  expect tab.texts(css("#hardest b")) == ["3.7 N"]
+
+  tab.click("Reset")
+  tab.click("Uncouple")
+  expect tab.texts(css(".caption b")) == ["The train has parted between wagons 2 and 3."]
+  (drawn, left) = (place(tab, 2), place(tab, 3))
+  tab.click("Ahead")
+  wait(3s)
+  expect place(tab, 2) < drawn - 50.0 and place(tab, 3) == left and wedged(tab) == span(3, 36)
+
+  tab.click("Reset")
+  expect tab.count(css(".caption b")) == 0 and wedged(tab) == []
 }

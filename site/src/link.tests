@@ -48,3 +48,8 @@ test "a code that's cut short or out of range is refused" {
 
   expect parse("{each("0.0", "{hump}.0", "1001.0.0.0.0.0.0.0.0.0.0")}-c-10-5000-even") is none
 }
+
+test "a track that's too steep is eased to fit" {
+  layout = parse("0.0.0.0.1000.0.0.0.0.0.0-c-10-5000-even") else panic("it wasn't read")
+  expect layout.track.heights == [0, 0, 300, 650, 350, 0, 0, 0, 0, 0, 0]
+}
