@@ -59,6 +59,10 @@ pub fn set_lever(tab: BrowserTab, setting: Str) {
 // Where the throttle is, and then the brake lever.
 pub fn settings(tab: BrowserTab) -> List<Text> { tab.texts(css(".segmented [aria-pressed=true]")) }
 
+pub fn tile(number: Int) -> Text { css(".tiles :nth-child({number})") }
+
+pub fn loads_in_address(tab: BrowserTab) -> Text { tab.address().split('-').list()[1] }
+
 // The vehicles that the whole line marks as braked.
 pub fn wedged(tab: BrowserTab) -> List<Int> {
   List

@@ -1,5 +1,5 @@
 import test_tabs { css, wait }
-import ./helpers { open_level_line, open_page, place }
+import ./helpers { open_level_line, open_level_train, open_page, place }
 
 with test_tabs
 
@@ -95,4 +95,16 @@ test "a key goes on dragging when another key comes up" {
   start = place(tab, 1)
   wait(1s)
   expect place(tab, 1) > start + 40.0
+}
+
+test "Reset lets go of a wagon, though its key is still down" {
+  tab = open_level_train(wagons: 10)
+  tab.type("Chosen wagon", "10")
+  start = place(tab, 10)
+  tab.key_down("c")
+  wait(500ms)
+  expect place(tab, 10) > start
+  tab.click("Reset")
+  wait(1s)
+  expect place(tab, 10) == start
 }

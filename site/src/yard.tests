@@ -1,6 +1,6 @@
 import random
 import test_tabs { BrowserTab, css, wait }
-import ./helpers { open_level_line, open_touch_screen, place }
+import ./helpers { open_level_line, open_touch_screen, place, tile }
 
 with test_tabs
 
@@ -109,7 +109,6 @@ test "wagons that were cut off don't follow the player into another scene" {
   expect drawn_loads(tab, "#overview", [25]) == ["oil"]
 }
 
-fn tile(number: Int) -> Text { css(".tiles :nth-child({number})") }
 fn coal_tiles(tab: BrowserTab) -> List<Text> { tab.texts(css(".tiles [data-body=coal]")) }
 
 test "a pinch on the tiles loads nothing, and a tap loads one wagon" {
