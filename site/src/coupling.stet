@@ -21,16 +21,19 @@ pub type Play = Int where 0 <= it <= max_play
 
 pub type State = stretched | slack | bunched | parted
 
-// Whether a coupling's halves are joined, and if they aren't, why not.
+// Whether a coupling's halves are joined, and if they aren't, what will join them.
 pub type Latch =
   | coupled
-  | torn
   // It has been uncoupled, and hasn't yet been drawn clear. It can still push, but it can't pull.
-  | lifted
-  // It's lifted, but its parts were already pressing together, so a push doesn't couple it up.
-  | pressed
-  // It has been uncoupled and drawn clear, and now acts just like a torn one.
-  | clear
+  | lifted(Readiness)
+  // Its halves pass no force, and latch as soon as they meet.
+  | open(Cause)
+
+// Only a new push couples up a lifted pin. So it's unready if it was lifted during a push or while
+// it was bunched, or has bunched since, and stays so until there's a moment with neither.
+pub type Readiness = ready | unready
+
+pub type Cause = torn | drawn_clear
 
 pub data Coupling {
   // How far it's drawn out from the middle of its free play. It's negative when it's pushed in.
@@ -46,12 +49,12 @@ pub fn leeway(play: Play) -> Int { play * millimeter / 2 }
 
 pub fn Coupling.is_parted(self) -> Bool {
   // One that isn't coupled is parted, unless its pin is lifted and it's pushed past its free play.
-  claim result == (@latch is :torn | :clear or (@latch != :coupled and not is_squeezed(self)))
+  claim result == (@latch is :open(_) or (@latch != :coupled and not is_squeezed(self)))
 
   match @latch {
     :coupled => false
-    :lifted | :pressed => @extension >= -leeway(@play)
-    :torn | :clear => true
+    :lifted(_) => @extension >= -leeway(@play)
+    :open(_) => true
   }
 }
 
@@ -115,28 +118,29 @@ fn spring(travel: Int, speed: Int) -> Int { travel / 2 + speed / 8 }
 // is driving one part toward the other.
 pub fn Coupling.next_latch(self, is_pushed: Bool = false) -> Latch {
   // Only a stretched coupling ever gives way.
-  claim if result == :torn { @state() == :stretched or @latch == :torn }
+  claim if result == :open(:torn) { @state() == :stretched or @latch == :open(:torn) }
 
   // A whole coupling holds up to 6 N, and no more. The figure is written out, so that a slip in
   // `strength` can't change this too.
   claim if @latch == :coupled {
-    result == if @force() > 6_000_000 { :torn } else { :coupled }
+    result == if @force() > 6_000_000 { :open(:torn) } else { :coupled }
   }
 
   // Parted halves latch as soon as they're back at the middle of the free play, and no sooner.
-  claim if @latch is :torn | :clear {
+  claim if @latch is :open(_) {
     result == if @extension > 0 { @latch } else { :coupled }
   }
 
-  // A pin stays lifted until it's over 10 mm past the free play, or a fresh push closes that up.
-  claim if @latch is :lifted | :pressed {
-    (result == :clear) == (2 * @extension > (@play + 20) * millimeter)
-      and (result == :coupled) == (@latch == :lifted and is_pushed and is_squeezed(self))
+  // A pin stays lifted until it's over 10 mm past the free play, or a new push closes that up.
+  claim if @latch is :lifted(_) {
+    (result == :open(:drawn_clear)) == (2 * @extension > (@play + 20) * millimeter)
+      and (result == :coupled) == (@latch == :lifted(:ready) and is_pushed and is_squeezed(self))
   }
 
-  // A push is fresh if there has been a moment with no push and no pressure since the last.
-  claim if @latch is :lifted | :pressed and result is :lifted | :pressed {
-    (result == :pressed) == (is_squeezed(self) or (@latch == :pressed and is_pushed))
+  // A push is new if there has been a moment with no push and no pressure since the last.
+  claim if @latch is :lifted(_) and result is :lifted(_) {
+    (result == :lifted(:unready))
+      == (is_squeezed(self) or (@latch == :lifted(:unready) and is_pushed))
   }
 
   // Latching never snatches: the coupling that it makes isn't pulling.
@@ -145,15 +149,15 @@ pub fn Coupling.next_latch(self, is_pushed: Bool = false) -> Latch {
   }
 
   match @latch {
-    :coupled => if @force() > strength { :torn } else { :coupled }
-    :torn | :clear => if @extension > 0 { @latch } else { :coupled }
-    :lifted | :pressed if @extension > leeway(@play) + clearance => :clear
-    :lifted if is_pushed => if @state() == :bunched { :coupled } else { :lifted }
-    :lifted | :pressed => @lifted_latch(is_pushed)
+    :coupled => if @force() > strength { :open(:torn) } else { :coupled }
+    :open(_) => if @extension > 0 { @latch } else { :coupled }
+    :lifted(_) if @extension > leeway(@play) + clearance => :open(:drawn_clear)
+    :lifted(:ready) if is_pushed => if @state() == :bunched { :coupled } else { @latch }
+    :lifted(_) => :lifted(@readiness(is_pushed))
   }
 }
 
-// Its latch if its pin is lifted now.
-pub fn Coupling.lifted_latch(self, is_pushed: Bool) -> Latch {
-  if is_pushed or @state() == :bunched { :pressed } else { :lifted }
+// How ready its pin is, if that's lifted now.
+pub fn Coupling.readiness(self, is_pushed: Bool) -> Readiness {
+  if is_pushed or @state() == :bunched { :unready } else { :ready }
 }

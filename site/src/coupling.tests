@@ -23,23 +23,23 @@ test "a coupling that's springing back doesn't stick" {
 
 test "a pull of over six newtons parts it, and no push does" {
   expect drawn_out(17 * millimeter).next_latch() == :coupled
-  expect drawn_out(17 * millimeter + 2).next_latch() == :torn
+  expect drawn_out(17 * millimeter + 2).next_latch() == :open(:torn)
   expect drawn_out(-28 * millimeter).next_latch() == :coupled
 }
 
 test "parted halves latch when they meet" {
-  expect Coupling { extension: 1, play: 10, latch: :torn }.next_latch() == :torn
-  expect Coupling { extension: 0, play: 10, latch: :torn }.next_latch() == :coupled
+  expect Coupling { extension: 1, play: 10, latch: :open(:torn) }.next_latch() == :open(:torn)
+  expect Coupling { extension: 0, play: 10, latch: :open(:torn) }.next_latch() == :coupled
 }
 
 test "a lifted pin can push but not pull, and stays lifted until it's 10 mm past the free play" {
   (extension, state, force, next) = each(
-    (-7_000_000, State.bunched, -newton, Latch.pressed),
-    (-5_000_000, State.parted, 0, Latch.lifted),
-    (0, State.parted, 0, Latch.lifted),
-    (15_000_000, State.parted, 0, Latch.lifted),
-    (15_000_001, State.parted, 0, Latch.clear),
+    (-7_000_000, State.bunched, -newton, Latch.lifted(:unready)),
+    (-5_000_000, State.parted, 0, Latch.lifted(:ready)),
+    (0, State.parted, 0, Latch.lifted(:ready)),
+    (15_000_000, State.parted, 0, Latch.lifted(:ready)),
+    (15_000_001, State.parted, 0, Latch.open(:drawn_clear)),
   )
-  coupling = Coupling { extension, play: 10, latch: :lifted }
+  coupling = Coupling { extension, play: 10, latch: :lifted(:ready) }
   expect coupling.state() == state and coupling.force() == force and coupling.next_latch() == next
 }

@@ -73,7 +73,7 @@ pub fn Recorder.observe(edit self, couplings: [Coupling], brakes: [Brake]) {
   // No pull, push or tear is missed, however brief, and none is made up.
   claim is_hardest(@hardest_pull, old @hardest_pull, couplings, 1)
   claim is_hardest(@hardest_push, old @hardest_push, couplings, -1)
-  claim @has_seen_tear == (old @has_seen_tear or couplings.any(it => it.latch == :torn))
+  claim @has_seen_tear == (old @has_seen_tear or couplings.any(it => it.latch == :open(:torn)))
 
   @time += 1
   for index, coupling in couplings { @follow(index, coupling, brakes[index]) }
@@ -96,7 +96,7 @@ fn Recorder.follow(edit self, index: Int, coupling: Coupling, brake: Brake) {
 
   @hardest_pull = max(@hardest_pull, force)
   @hardest_push = max(@hardest_push, -force)
-  if coupling.latch == :torn { @has_seen_tear = true }
+  if coupling.latch == :open(:torn) { @has_seen_tear = true }
   edit pen = @pens[index]
   pen.state = state
   if force.abs() > pen.peak.abs() { pen.peak = force }

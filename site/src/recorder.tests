@@ -14,7 +14,7 @@ test "each pen draws its own coupling, and a slack one draws nothing" {
   var recorder = Recorder(4)
   watch(
     edit recorder,
-    [drawn_out(7), loose, drawn_out(-12), Coupling { ..loose, latch: :torn }],
+    [drawn_out(7), loose, drawn_out(-12), Coupling { ..loose, latch: :open(:torn) }],
     65,
   )
   expect recorder.open_sheet.strokes == [
@@ -66,7 +66,7 @@ type Stay = Int where 1 <= it <= 150
 data Spell { reaches: [Reach?; 2], milliseconds: Stay }
 
 fn coupling_at(reach: Reach?) -> Coupling {
-  halves = reach else return Coupling { ..loose, play: 0, latch: :torn }
+  halves = reach else return Coupling { ..loose, play: 0, latch: :open(:torn) }
   Coupling { extension: halves * millimeter / 2, play: 0 }
 }
 

@@ -117,13 +117,13 @@ pub fn Train.uncouple(edit self, number: Int, drives: [Drive] = []) {
 
   // Only its own pressure, or a push that reaches it, keeps the next push from counting as new.
   claim if (old @latches)[number - 1] == :coupled {
-    (@latches[number - 1] == :pressed)
+    (@latches[number - 1] == :lifted(:unready))
       == (coupling.is_squeezed(@coupling(number)) or feels_push(old @latches, number, drives))
   }
 
   joint = @coupling(number)
   if joint.latch == :coupled {
-    @latches[number - 1] = joint.lifted_latch(is_pushed(@latches, number, drives))
+    @latches[number - 1] = :lifted(joint.readiness(is_pushed(@latches, number, drives)))
   }
 }
 
@@ -138,7 +138,7 @@ fn is_pushed(latches: [Latch], number: Int, drives: [Drive]) -> Bool {
   })
 }
 
-fn has_gap(latches: [Latch]) -> Bool { latches.any(latch => latch is :torn | :clear) }
+fn has_gap(latches: [Latch]) -> Bool { latches.any(latch => latch is :open(_)) }
 
 // A drive counts as pushing at a coupling if it's heading that way, and no other coupling between
 // them is torn or has been drawn clear.
@@ -147,7 +147,7 @@ spec fn feels_push(latches: [Latch], number: Int, drives: [Drive]) -> Bool {
     ((drive.vehicle < number and drive.speed > 0) or (drive.vehicle >= number and drive.speed < 0))
       and every other in 1..=latches.size {
         if drive.vehicle < other < number or number < other <= drive.vehicle {
-          latches[other - 1] is :coupled | :lifted | :pressed
+          latches[other - 1] is :coupled | :lifted(_)
         }
       }
   }
@@ -157,7 +157,7 @@ spec fn feels_push(latches: [Latch], number: Int, drives: [Drive]) -> Bool {
 pub spec fn is_uncoupled_at(now: Train, before: Train, number: Int) -> Bool {
   now.vehicles == before.vehicles and now.play == before.play and every n in 1..now.vehicles.size {
     if n == number and before.latches[n - 1] == :coupled {
-      now.latches[n - 1] is :lifted | :pressed
+      now.latches[n - 1] is :lifted(_)
     } else {
       now.latches[n - 1] == before.latches[n - 1]
     }
@@ -195,7 +195,7 @@ pub fn Train.step(edit self, track: Track, drives: [Drive], brakes: [Brake]) {
 
   // One that touches nothing has just the speed that its forces give it.
   claim every n in 0..@vehicles.size {
-    if is_clear(@vehicles, n) {
+    if touches_nothing(@vehicles, n) {
       @vehicles[n].speed == (old self).next_speed(n, track, drives, brakes[n])
     }
   }
@@ -226,8 +226,8 @@ pub fn Train.step(edit self, track: Track, drives: [Drive], brakes: [Brake]) {
   // Whatever is done on one side of a gap, no lifted pin on its other side couples up.
   claim every gap in 1..@vehicles.size {
     every n in 1..@vehicles.size {
-      if (old @latches)[gap - 1] is :torn | :clear
-          and (old @latches)[n - 1] is :lifted | :pressed
+      if (old @latches)[gap - 1] is :open(_)
+          and (old @latches)[n - 1] is :lifted(_)
           and drives.all(drive => (drive.vehicle < gap) == (gap < n)) {
         @latches[n - 1] != :coupled
       }
@@ -236,8 +236,8 @@ pub fn Train.step(edit self, track: Track, drives: [Drive], brakes: [Brake]) {
 
   // Time never uncouples a wagon, and never tears one that has been uncoupled.
   claim every index, was in old @latches {
-    (@latches[index] is :coupled | :torn or was is not :coupled | :torn)
-      and (@latches[index] != :torn or was is :coupled | :torn)
+    (@latches[index] is :coupled | :open(:torn) or was is not :coupled | :open(:torn))
+      and (@latches[index] != :open(:torn) or was is :coupled | :open(:torn))
   }
 
   speeds = List.filled_by(@vehicles.size, n => @next_speed(n, track, drives, brakes[n]))
@@ -268,7 +268,7 @@ pub fn Train.step(edit self, track: Track, drives: [Drive], brakes: [Brake]) {
     // A push matters only to a lifted pin, and this runs for each coupling every millisecond.
     joint = @coupling(n)
     @latches[n - 1] =
-      joint.next_latch(is_pushed: joint.latch is :lifted | :pressed and is_pushed(were, n, drives))
+      joint.next_latch(is_pushed: joint.latch is :lifted(_) and is_pushed(were, n, drives))
   }
 }
 
@@ -287,13 +287,15 @@ spec fn goes_on_together(vehicles: [Vehicle], number: Int) -> Bool {
 spec fn is_latched_rightly(now: Coupling, was: Latch, is_pushed: Bool) -> Bool {
   whole = Coupling { ..now, latch: :coupled }
   match was {
-    :coupled => now.latch == if whole.force() > 6_000_000 { :torn } else { :coupled }
-    :torn | :clear => now.latch == if now.extension > 0 { was } else { :coupled }
-    :lifted | :pressed => now.latch != :torn
-      and (now.latch == :clear) == (2 * now.extension > (now.play + 20) * millimeter)
-      and (now.latch == :coupled) == (was == :lifted and is_pushed and coupling.is_squeezed(now))
-      and if now.latch is :lifted | :pressed {
-        (now.latch == :pressed) == (coupling.is_squeezed(now) or (was == :pressed and is_pushed))
+    :coupled => now.latch == if whole.force() > 6_000_000 { :open(:torn) } else { :coupled }
+    :open(_) => now.latch == if now.extension > 0 { was } else { :coupled }
+    :lifted(_) => now.latch != :open(:torn)
+      and (now.latch == :open(:drawn_clear)) == (2 * now.extension > (now.play + 20) * millimeter)
+      and (now.latch == :coupled)
+        == (was == :lifted(:ready) and is_pushed and coupling.is_squeezed(now))
+      and if now.latch is :lifted(_) {
+        (now.latch == :lifted(:unready))
+          == (coupling.is_squeezed(now) or (was == :lifted(:unready) and is_pushed))
       }
   }
 }
@@ -422,7 +424,7 @@ spec fn has_rolled(before: [Vehicle], after: [Vehicle], number: Int, speed: Int)
       or (0 <= moved < speed and is_touching(after, number + 1)))
 }
 
-spec fn is_clear(vehicles: [Vehicle], number: Int) -> Bool {
+spec fn touches_nothing(vehicles: [Vehicle], number: Int) -> Bool {
   not is_touching(vehicles, number) and not is_touching(vehicles, number + 1)
 }
 
@@ -455,7 +457,7 @@ fn Train.collide(edit self) {
   }
 
   claim every n in 0..@vehicles.size {
-    if is_clear(@vehicles, n) { @vehicles[n] == (old @vehicles)[n] }
+    if touches_nothing(@vehicles, n) { @vehicles[n] == (old @vehicles)[n] }
   }
 
   claim if not is_touching(@vehicles, 0) and not is_touching(@vehicles, @vehicles.size) {

@@ -140,7 +140,7 @@ test "uncoupling a torn coupling doesn't hide the tear, and a coupling that's ma
   railway.snatch(0)
   railway.run(100)
   railway.uncouple(1)
-  expect railway.train.coupling(1).latch == :torn and railway.recorder.has_seen_tear
+  expect railway.train.coupling(1).latch == :open(:torn) and railway.recorder.has_seen_tear
 }
 
 test "a push from the engine or a hand couples up parts that were never drawn apart" {
@@ -169,12 +169,12 @@ test "a push that was going on at the uncoupling doesn't undo it, but the next o
   railway.run(2000)
   railway.uncouple(3)
   railway.run(2000)
-  expect railway.train.coupling(3).latch == :pressed and braked(railway) == span(3, 6)
+  expect railway.train.coupling(3).latch == :lifted(:unready) and braked(railway) == span(3, 6)
 
   // The engine eases off, and the braked wagons drop back by less than the clearance.
   railway.throttle = :off
   while railway.partings() == [] { railway.run(1) }
-  expect railway.train.coupling(3).latch == :lifted
+  expect railway.train.coupling(3).latch == :lifted(:ready)
   railway.throttle = :back
   railway.run(500)
   expect railway.train.coupling(3).latch == :coupled
@@ -187,7 +187,7 @@ test "an engine that's backing far away doesn't couple up wagons that lean on ea
   railway.run(3000)
   railway.throttle = :back
   railway.run(1000)
-  expect railway.partings() == [1] and railway.train.coupling(3).latch == :pressed
+  expect railway.partings() == [1] and railway.train.coupling(3).latch == :lifted(:unready)
 }
 
 // The engine stands about 2 m ahead of its ten wagons.

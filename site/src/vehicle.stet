@@ -72,21 +72,21 @@ pub fn Drive.force(self, speed: Int) -> Int {
 // Its speed after a millisecond of `force`, with the slope, the buffer stops, friction and a brake.
 pub fn Vehicle.speed_after(self, force: Int, on: Track, brake: Brake = :off) -> Int {
   spec grade = on.grade(@position / millimeter)
-  spec is_clear = @buffer_squeeze() == 0
+  spec is_off_buffers = @buffer_squeeze() == 0
   spec friction = 16 + brake.force / @body.grams()
 
   // On the level, a force acts by Newton's law, give or take friction.
-  claim if is_clear and grade == 0 {
+  claim if is_off_buffers and grade == 0 {
     -friction <= result - @speed - force / @body.grams() <= friction
   }
 
   // On a hill it acts just the same, and gravity adds 0.8 m/s² for each unit of slope.
-  claim if is_clear {
+  claim if is_off_buffers {
     -friction <= result - @speed - force / @body.grams() + grade / 1250 <= friction
   }
 
   // A standing vehicle stays exactly still until the other forces overcome its brake and friction.
-  claim if is_clear and @speed == 0 {
+  claim if is_off_buffers and @speed == 0 {
     (result == 0) == (-friction <= force / @body.grams() - grade / 1250 <= friction)
   }
 
