@@ -53,8 +53,8 @@ view SceneButtons() {
 }
 
 view Caption() {
-  live partings = session.railway.partings()
-  live bunched = session.railway.undone().filter(number => not @partings.has(number))
+  live partings = session.railway.train.partings()
+  live bunched = session.railway.train.still_bunched()
 
   <p class="caption" role="status">
     if not @partings.is_empty() {
@@ -75,10 +75,10 @@ view Caption() {
   </p>
 }
 
-fn place_of(partings: [Int]) -> Text {
-  match partings {
+fn place_of(couplings: [Int]) -> Text {
+  match couplings {
     [1] => "behind the engine"
     [number] => "between wagons {number - 1} and {number}"
-    else => "in {partings.size} places"
+    else => "in {couplings.size} places"
   }
 }

@@ -72,14 +72,14 @@ test "an engine that pulls against the brakes draws out half the train, and stal
 
 test "a breakaway brakes the wagons but not the engine, and coupling on releases them" {
   var railway = scenes.open(:snatch)
-  while railway.partings() == [] { railway.run(1) }
+  while railway.train.partings() == [] { railway.run(1) }
   parted_at = railway.recorder.time
-  while railway.partings() == [1] and railway.recorder.time < 6000 {
+  while railway.train.partings() == [1] and railway.recorder.time < 6000 {
     expect braked(railway) == span(1, min((railway.recorder.time - parted_at) / 50, 30))
     railway.run(1)
   }
 
-  expect railway.partings() == [] and 4500 < railway.recorder.time < 5500
+  expect railway.train.partings() == [] and 4500 < railway.recorder.time < 5500
   railway.run(1499)
   expect braked(railway) == [30]
   railway.run(1)
@@ -90,7 +90,7 @@ test "a wagon that's snatched off brakes itself to a stand, whatever the lever s
   var railway = level_train(middle: 2500)
   start = railway.train.vehicles[30].position
   railway.snatch(30)
-  while railway.partings() == [] { railway.run(1) }
+  while railway.train.partings() == [] { railway.run(1) }
   railway.run(49)
   expect braked(railway) == []
   railway.run(1)

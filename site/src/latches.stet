@@ -2,6 +2,36 @@
 // one, and this works out which of them are being pushed.
 part of train
 
+// The numbers of the couplings that are torn or uncoupled. Each has parted, or is still bunched.
+pub fn Train.undone(self) -> List<Int> {
+  claim every n in 1..=@wagon_count() { result.has(n) == (@latches[n - 1] != :coupled) }
+  claim result.all(n => 1 <= n <= @wagon_count() and @coupling(n).state() is :parted | :bunched)
+
+  numbers = List.filled_by(@wagon_count(), index => index + 1)
+  prove every n in 1..=@wagon_count() { numbers[n - 1] == n and numbers.has(n) }
+  numbers.filter(number => @latches[number - 1] != :coupled)
+}
+
+pub fn Train.partings(self) -> List<Int> {
+  claim every n in 1..=@wagon_count() { result.has(n) == (@coupling(n).state() == :parted) }
+  claim result.size == @couplings().count(it => it.state() == :parted)
+
+  @undone().filter(number => @coupling(number).is_parted())
+}
+
+pub fn Train.still_bunched(self) -> List<Int> {
+  claim every n in 1..=@wagon_count() {
+    result.has(n) == (@latches[n - 1] != :coupled and @coupling(n).state() == :bunched)
+  }
+
+  @undone().filter(number => not @coupling(number).is_parted())
+}
+
+// Whether a vehicle has a whole coupling just ahead of it. The engine never has.
+pub fn Train.can_uncouple(self, number: Int) -> Bool {
+  number > 0 and @latches[number - 1] == :coupled
+}
+
 // Undoes a coupling, unless it's undone already.
 pub fn Train.uncouple(edit self, number: Int, drives: [Drive] = []) {
   require 1 <= number <= @wagon_count()
@@ -14,10 +44,8 @@ pub fn Train.uncouple(edit self, number: Int, drives: [Drive] = []) {
       == (coupling.is_squeezed(@coupling(number)) or feels_push(old @latches, number, drives))
   }
 
-  joint = @coupling(number)
-  if joint.latch == :coupled {
-    @latches[number - 1] = :lifted(joint.readiness(is_pushed(@latches, number, drives)))
-  }
+  if not @can_uncouple(number) { return }
+  @latches[number - 1] = :lifted(@coupling(number).readiness(is_pushed(@latches, number, drives)))
 }
 
 // Judges each latch once the vehicles have moved. A push gets as far as it could before any latch

@@ -15,7 +15,7 @@ test "each air brake follows what was ahead of it 50 ms earlier" (spells: List<S
   var pipe = Pipe(4), past = List<Spell>()
   for spell in spells {
     for _ in 0..spell.milliseconds {
-      pipe.step(spell.is_applied, spell.parted)
+      pipe.step(spell.is_applied, [1, 2, 3, 4].filter(number => spell.parted[number - 1]))
       past.push(spell)
       for wagon in 1..=4 { expect pipe.is_on(wagon) == was_on(past, wagon, past.size) }
     }
@@ -26,7 +26,7 @@ test "applications and releases of a single millisecond all reach wagon 60, thre
   var pipe = Pipe(60), times = List<Int>()
   for time in 0..3200 {
     if pipe.is_on(60) { times.push(time) }
-    pipe.step(time is 0 | 2 | 3 | 49, List.filled(60, false))
+    pipe.step(time is 0 | 2 | 3 | 49, [])
   }
 
   expect times == [3000, 3002, 3003, 3049]

@@ -123,14 +123,14 @@ pub fn Railway.run(edit self, milliseconds: Int, hand: Hand? = none) {
 
   // The air goes on by a millisecond too, from where the lever and the couplings were.
   claim if milliseconds == 1 {
-    pipe.follows(@pipe, old @pipe, @lever == :train, old @train.breaks())
+    pipe.follows(@pipe, old @pipe, @lever == :train, old @train.undone())
   }
 
   for done in 0..milliseconds {
     invariant if done == 0 { @throttle == old @throttle }
 
     brakes = @brakes()
-    @pipe.step(@lever == :train, @train.breaks())
+    @pipe.step(@lever == :train, @train.undone())
     @train.step(@layout.track, @drives(hand), brakes)
     @recorder.observe(@train.couplings(), brakes[1..])
     if @has_arrived() { @throttle = :off }
@@ -185,7 +185,8 @@ fn Railway.has_arrived(self) -> Bool {
 
   match @throttle {
     :ahead => @train.vehicles[0].buffer_squeeze() > 0
-    :back => @train.vehicles[@train.wagon_count()].buffer_squeeze() < 0 and @partings().is_empty()
+    :back =>
+      @train.vehicles[@train.wagon_count()].buffer_squeeze() < 0 and @train.partings().is_empty()
     :off => false
   }
 }
@@ -243,27 +244,4 @@ pub fn Railway.uncouple(edit self, wagon: Int, hand: Hand? = none) {
   claim identical(self, Railway { ..old self, train: @train })
 
   @train.uncouple(wagon, drives: @drives(hand))
-}
-
-// The numbers of the couplings that have parted.
-pub fn Railway.partings(self) -> List<Int> {
-  claim every n in 1..=@train.wagon_count() {
-    result.has(n) == (@train.coupling(n).state() == :parted)
-  }
-
-  claim result.size == @train.couplings().count(it => it.state() == :parted)
-
-  numbers = List.filled_by(@train.wagon_count(), index => index + 1)
-  prove every n in 1..=@train.wagon_count() { numbers[n - 1] == n and numbers.has(n) }
-  numbers.filter(number => @train.coupling(number).is_parted())
-}
-
-// The numbers of the couplings that are undone. Any that haven't parted are still bunched.
-pub fn Railway.undone(self) -> List<Int> {
-  claim every n in 1..=@train.wagon_count() { result.has(n) == (@train.latches[n - 1] != :coupled) }
-  claim result.all(n => @train.coupling(n).state() is :parted | :bunched)
-
-  numbers = List.filled_by(@train.wagon_count(), index => index + 1)
-  prove every n in 1..=@train.wagon_count() { numbers[n - 1] == n and numbers.has(n) }
-  numbers.filter(number => @train.coupling(number).latch != :coupled)
 }

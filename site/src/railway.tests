@@ -14,7 +14,7 @@ test "a snatch parts a standing train, and a nudge doesn't" (loads: FewLoads, pl
 
   snatched.snatch(number)
   snatched.run(25)
-  expect snatched.partings() != [] and snatched.recorder.has_seen_tear
+  expect snatched.train.partings() != [] and snatched.recorder.has_seen_tear
 }
 
 // Nudges a copy of a railway, and returns the hardest pull while the bump runs through it.
@@ -68,7 +68,7 @@ test "any train is set up whole, and if it's standing, a nudge doesn't part it" 
   for (post, height) in bends { layout.track.bend(post, height) }
 
   railway = Railway(layout)
-  expect railway.partings() == []
+  expect railway.train.partings() == []
   if is_standing(railway) {
     _ = pull_of_nudge(railway, Int(at) % (length + 1), direction)
   }
@@ -92,7 +92,7 @@ test "a train with any brakes is set up whole too, and if it's standing, a nudge
   for (post, height) in bends { layout.track.bend(post, height) }
 
   var railway = Railway(layout)
-  expect railway.partings() == []
+  expect railway.train.partings() == []
   if is_standing(railway) {
     railway.lever = lever
     railway.run(50 * length)
@@ -148,11 +148,11 @@ test "a gentle hand tows the whole train, and a violent one parts it" {
   var violent = copy gentle
   start = gentle.train.vehicles[0].position
   gentle.run(3000, hand: Hand { vehicle: 10, effort: 80 })
-  expect gentle.partings() == []
+  expect gentle.train.partings() == []
   expect 500 < (gentle.train.vehicles[0].position - start) / coupling.millimeter < 700
 
   violent.run(200, hand: Hand { vehicle: 10, effort: 1000 })
-  expect violent.partings().has(10)
+  expect violent.train.partings().has(10)
 }
 
 test "a new train lies quietly on a hill" {
@@ -187,11 +187,11 @@ test "the engine can back up to a wagon that has run away to the buffer stop" {
   var railway = Railway(Layout { track, loads: [:coal, :coal, :coal], play: 10, middle: 5700 })
   railway.snatch(3)
   railway.run(30_000)
-  expect railway.partings() == [3] and railway.train.vehicles[3].buffer_squeeze() < 0
+  expect railway.train.partings() == [3] and railway.train.vehicles[3].buffer_squeeze() < 0
 
   railway.throttle = :back
   railway.run(1000)
   expect railway.throttle == :back
   railway.run(22_000)
-  expect railway.partings() == [] and railway.throttle == :off
+  expect railway.train.partings() == [] and railway.throttle == :off
 }

@@ -47,9 +47,9 @@ test "the breakaway's engine is torn off, reaches the buffers and comes back" {
     railway.run(10)
   }
 
-  expect railway.recorder.time < 5000 and railway.partings() == [1]
+  expect railway.recorder.time < 5000 and railway.train.partings() == [1]
   railway.run(15_000)
-  expect railway.partings() == []
+  expect railway.train.partings() == []
 }
 
 test "the braking train is moving, and its slack runs in until it stands bunched" {

@@ -60,7 +60,7 @@ pub live coupling_poses =
 pub live couplings = @railway.train.couplings()
 pub live brakes = @railway.brakes()
 pub live handbrakes = @railway.layout.handbrakes
-pub live can_uncouple = @chosen > 0 and @railway.train.coupling(@chosen).latch == :coupled
+pub live can_uncouple = @railway.train.can_uncouple(@chosen)
 
 live pace = if @is_paused { 0.0 } else if @is_slow { slow_pace } else { 1.0 }
 

@@ -84,14 +84,6 @@ pub fn Train.couplings(self) -> List<Coupling> {
   List.filled_by(@wagon_count(), index => @coupling(index + 1))
 }
 
-// Whether the air pipe is broken at each coupling, beginning with coupling 1.
-pub fn Train.breaks(self) -> List<Bool> {
-  claim result.size == @latches.size
-  claim every index, latch in @latches { result[index] == (latch != :coupled) }
-
-  @latches.map(latch => latch != :coupled)
-}
-
 pub fn Train.load(edit self, wagon: Int, cargo: Cargo) {
   require 1 <= wagon <= @wagon_count()
 

@@ -10,14 +10,15 @@ fn gone(before: Railway, after: Railway, number: Int) -> Int {
 
 // Whether the train is in two parts, with over half a meter between them at this coupling.
 fn is_drawn_apart(railway: Railway, number: Int) -> Bool {
-  railway.partings() == [number] and railway.train.coupling(number).extension > 500 * millimeter
+  railway.train.partings() == [number]
+    and railway.train.coupling(number).extension > 500 * millimeter
 }
 
 test "the hanging train's front runs down the hill unbraked, and its last two wagons stay" {
   start = railway_at(hanging_train)
   var railway = copy start
   railway.uncouple(9)
-  expect railway.partings() == [9] and railway.train.vehicles == start.train.vehicles
+  expect railway.train.partings() == [9] and railway.train.vehicles == start.train.vehicles
   railway.run(3000)
   expect span(0, 8).all(n => 850 < gone(start, railway, n) < 1150) and braked(railway) == [9, 10]
   expect railway.train.vehicles[9..] == start.train.vehicles[9..]
@@ -48,10 +49,10 @@ test "a stalled engine draws five wagons away, and backs to couple up again" {
 
   railway.throttle = :back
   for _ in 0..4000 {
-    if railway.partings() != [] { railway.run(1) }
+    if railway.train.partings() != [] { railway.run(1) }
   }
 
-  expect railway.partings() == []
+  expect railway.train.partings() == []
   railway.run(1250)
   expect braked(railway) == [] and not railway.recorder.has_seen_tear
 }
@@ -63,7 +64,7 @@ test "a standing train stays parted where it's slack, and the engine leaves the 
   var railway = copy start
   railway.uncouple(wagon)
   for _ in 0..1000 {
-    expect railway.partings() == [wagon] and railway.train.vehicles == start.train.vehicles
+    expect railway.train.partings() == [wagon] and railway.train.vehicles == start.train.vehicles
     railway.run(1)
   }
 
@@ -111,7 +112,7 @@ test "no rattle undoes an uncoupling, so the engine can draw the front away" {
     // This one draws 16 mm clear. Then the air stops the front, and the rear runs up and couples
     // on.
     if (moment, play, wagon) == (:braking, 14, 13) {
-      expect railway.undone() == []
+      expect railway.train.undone() == []
     } else {
       expect is_drawn_apart(railway, wagon)
     }
@@ -123,8 +124,8 @@ test "every coupling of the longest train can be undone at once" {
   for wagon in 1..=60 { railway.uncouple(wagon) }
 
   railway.run(50)
-  expect railway.partings() == span(1, 60) and braked(railway) == span(1, 60)
-  expect Railway(railway.layout).partings() == []
+  expect railway.train.partings() == span(1, 60) and braked(railway) == span(1, 60)
+  expect Railway(railway.layout).train.partings() == []
 }
 
 test "uncoupling a torn coupling doesn't hide the tear, and a coupling that's made again can tear" {
@@ -134,7 +135,7 @@ test "uncoupling a torn coupling doesn't hide the tear, and a coupling that's ma
   railway.run(500)
   railway.throttle = :back
   railway.run(2000)
-  expect railway.partings() == [] and not railway.recorder.has_seen_tear
+  expect railway.train.partings() == [] and not railway.recorder.has_seen_tear
 
   railway.throttle = :off
   railway.snatch(0)
@@ -152,7 +153,7 @@ test "a push from the engine or a hand couples up parts that were never drawn ap
   railway.run(1500, hand: hand)
   railway.throttle = :ahead
   railway.run(3000)
-  expect railway.undone() == [] and braked(railway) == []
+  expect railway.train.undone() == [] and braked(railway) == []
 }
 
 test "a hand that draws either part away doesn't couple them up" {
@@ -173,7 +174,7 @@ test "a push that was going on at the uncoupling doesn't undo it, but the next o
 
   // The engine eases off, and the braked wagons drop back by less than the clearance.
   railway.throttle = :off
-  while railway.partings() == [] { railway.run(1) }
+  while railway.train.partings() == [] { railway.run(1) }
   expect railway.train.coupling(3).latch == :lifted(:ready)
   railway.throttle = :back
   railway.run(500)
@@ -187,7 +188,7 @@ test "an engine that's backing far away doesn't couple up wagons that lean on ea
   railway.run(3000)
   railway.throttle = :back
   railway.run(1000)
-  expect railway.partings() == [1] and railway.train.coupling(3).latch == :lifted(:unready)
+  expect railway.train.partings() == [1] and railway.train.coupling(3).latch == :lifted(:unready)
 }
 
 // The engine stands about 2 m ahead of its ten wagons.
@@ -205,7 +206,7 @@ test "a hand couples wagons up, whether or not the engine is backing far away" {
   railway.uncouple(6)
   railway.run(1000, hand: Hand { vehicle: 6, effort: -200 })
   railway.run(1000)
-  expect railway.undone() == [1]
+  expect railway.train.undone() == [1]
 }
 
 test "a nudge doesn't couple wagons up, whether or not the engine is backing far away" {
@@ -216,7 +217,7 @@ test "a nudge doesn't couple wagons up, whether or not the engine is backing far
   railway.run(200)
   railway.nudge(6, :left)
   railway.run(2000)
-  expect railway.partings() == [1, 6]
+  expect railway.train.partings() == [1, 6]
 }
 
 test "an engine's push is new when it arrives, so it couples up the whole train" {
@@ -224,11 +225,11 @@ test "an engine's push is new when it arrives, so it couples up the whole train"
   railway.throttle = :back
   railway.uncouple(6)
   railway.run(9000)
-  expect railway.undone() == []
+  expect railway.train.undone() == []
   railway.run(3000)
   railway.throttle = :ahead
   railway.run(4000)
-  expect railway.undone() == []
+  expect railway.train.undone() == []
 }
 
 test "a push goes on through wagons that are uncoupled and haven't drawn clear" {
@@ -239,5 +240,5 @@ test "a push goes on through wagons that are uncoupled and haven't drawn clear" 
   railway.run(200)
   railway.uncouple(3)
   railway.run(4000)
-  expect railway.undone() == [3, 6] and railway.throttle == :back
+  expect railway.train.undone() == [3, 6] and railway.throttle == :back
 }
