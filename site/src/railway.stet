@@ -78,22 +78,23 @@ pub fn Railway.new(take layout: Layout) -> Railway {
     }
   }
 
-  var train = Train(layout.loads, layout.play, layout.middle, is_closed_up: layout.is_closed_up)
-  settle(edit train, layout)
-  Railway { recorder: Recorder(layout.loads.size), pipe: Pipe(layout.loads.size), layout, train }
+  var railway = Railway {
+    train: Train(layout.loads, layout.play, layout.middle, is_closed_up: layout.is_closed_up),
+    recorder: Recorder(layout.loads.size),
+    pipe: Pipe(layout.loads.size),
+    layout,
+  }
+
+  brakes = railway.brakes()
+  settle(edit railway.train, railway.layout.track, brakes)
+  railway
 }
 
 // Eases a new train down onto the hills. If it were simply let go, it would rattle for a long time.
-fn settle(edit train: Train, layout: Layout) {
-  brakes = List.filled_by(train.vehicles.size, n => if layout.handbrakes.has(n) {
-    Brake.hand
-  } else {
-    :off
-  })
-
+fn settle(edit train: Train, on: Track, brakes: [Brake]) {
   for damping in [400, 400, 400, 200, 50] {
     for _ in 0..1000 {
-      train.step(layout.track, [], brakes)
+      train.step(on, [], brakes)
       for n in 0..train.vehicles.size { train.knock(n, -train.vehicles[n].speed / damping) }
     }
   }
