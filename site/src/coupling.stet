@@ -35,6 +35,8 @@ pub type Readiness = ready | unready
 
 pub type Cause = torn | drawn_clear
 
+pub fn Latch.is_undone(self) -> Bool { self != :coupled }
+
 pub data Coupling {
   // How far it's drawn out from the middle of its free play. It's negative when it's pushed in.
   extension: Int,
@@ -152,8 +154,9 @@ pub fn Coupling.next_latch(self, is_pushed: Bool = false) -> Latch {
     :coupled => if @force() > strength { :open(:torn) } else { :coupled }
     :open(_) => if @extension > 0 { @latch } else { :coupled }
     :lifted(_) if @extension > leeway(@play) + clearance => :open(:drawn_clear)
-    :lifted(:ready) if is_pushed => if @state() == :bunched { :coupled } else { @latch }
-    :lifted(_) => :lifted(@readiness(is_pushed))
+    :lifted(:ready) if @state() != :bunched => @latch
+    :lifted(:ready) => if is_pushed { :coupled } else { :lifted(:unready) }
+    :lifted(:unready) => if @readiness(is_pushed) == :ready { :lifted(:ready) } else { @latch }
   }
 }
 

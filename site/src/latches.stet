@@ -9,7 +9,7 @@ pub fn Train.undone(self) -> List<Int> {
 
   numbers = List.filled_by(@wagon_count(), index => index + 1)
   prove every n in 1..=@wagon_count() { numbers[n - 1] == n and numbers.has(n) }
-  numbers.filter(number => @latches[number - 1] != :coupled)
+  numbers.filter(number => @latches[number - 1].is_undone())
 }
 
 pub fn Train.partings(self) -> List<Int> {
@@ -29,7 +29,7 @@ pub fn Train.still_bunched(self) -> List<Int> {
 
 // Whether a vehicle has a whole coupling just ahead of it. The engine never has.
 pub fn Train.can_uncouple(self, number: Int) -> Bool {
-  number > 0 and @latches[number - 1] == :coupled
+  number > 0 and not @latches[number - 1].is_undone()
 }
 
 // Undoes a coupling, unless it's undone already.

@@ -124,14 +124,14 @@ pub fn Railway.run(edit self, milliseconds: Int, hand: Hand? = none) {
 
   // The air goes on by a millisecond too, from where the lever and the couplings were.
   claim if milliseconds == 1 {
-    pipe.follows(@pipe, old @pipe, @lever == :train, old @train.undone())
+    pipe.follows(@pipe, old @pipe, @lever == :train, old @train.latches)
   }
 
   for done in 0..milliseconds {
     invariant if done == 0 { @throttle == old @throttle }
 
     brakes = @brakes()
-    @pipe.step(@lever == :train, @train.undone())
+    @pipe.step(@lever == :train, @train.latches)
     @train.step(@layout.track, @drives(hand), brakes)
     @recorder.observe(@train.couplings(), brakes[1..])
     if @has_arrived() { @throttle = :off }
