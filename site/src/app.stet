@@ -3,8 +3,10 @@ import widgets/toasts
 import ./address
 import ./chart { Chart }
 import ./closeup { CloseUp }
+import ./frames  // Importing this starts its loop.
 import ./guide { Guide }
 import ./keys
+import ./layouts
 import ./overview { Overview }
 import ./scenes { Scene }
 import ./session
@@ -45,7 +47,11 @@ view Page() {
 view SceneButtons() {
   <div class="scenes" role="group" aria-label="Scenes">
     for scene in Scene.all {
-      <button class="small" aria-pressed={session.scene == scene} on.click={session.open(scene)}>
+      <button
+        class="small"
+        aria-pressed={layouts.scene == scene}
+        on.click={layouts.press_scene_button(scene)}
+      >
         {scene.title}
       </button>
     }
@@ -67,7 +73,7 @@ view Caption() {
     } else if not @bunched.is_empty() {
       <b data-state="bunched">"The train is uncoupled {place_of(@bunched)}, but still bunched."</b>
       " Draw the front away to part it."
-    } else if session.scene is some(scene) {
+    } else if layouts.scene is some(scene) {
       "{scenes.caption(scene)}"
     } else {
       "This railway is your own. Give it a nudge."

@@ -2,7 +2,9 @@
 import ./band { Band }
 import ./camera { placement }
 import ./coupling { Coupling, State }
+import ./gaze
 import ./grip { Touch }
+import ./holding
 import ./mark { Wedge }
 import ./rail { Pose, millimeters }
 import ./recorder { Bang }
@@ -23,12 +25,12 @@ live vehicles = session.railway.train.vehicles
 
 live in_sight = List
   .filled_by(@vehicles.size, number => number)
-  .filter(number => session.camera.shows(millimeters(@vehicles[number].position)))
+  .filter(number => gaze.camera.shows(millimeters(@vehicles[number].position)))
 
 fn touch(event: PointerEvent) -> Touch {
   (x, y) = screen.point(event)
-  place = session.camera.place_at(x, y)
-  Touch { pointer: event.id, picture: :closeup, span: session.camera.span(), place }
+  place = gaze.camera.place_at(x, y)
+  Touch { pointer: event.id, picture: :closeup, span: gaze.camera.span(), place }
 }
 
 fn press(event: PointerEvent) {
@@ -36,7 +38,7 @@ fn press(event: PointerEvent) {
   middles = session.poses.map(pose => pose.raised(body_height))
   number = rail.nearest(middles, pressed.place.x)
   if event.button == 0 and middles[number].distance_to(pressed.place) < grab_radius {
-    session.grab(number, pressed)
+    holding.grab(number, pressed)
   }
 }
 
@@ -48,11 +50,11 @@ pub view CloseUp() {
     role="img"
     aria-label="A close-up of the train"
     on.pointerdown={press(event)}
-    on.pointermove={session.drag(touch(event))}
-    on.pointerup={session.let_go(event.id)}
-    on.pointercancel={session.let_go(event.id)}
+    on.pointermove={holding.drag(touch(event))}
+    on.pointerup={holding.release_pointer(event.id)}
+    on.pointercancel={holding.release_pointer(event.id)}
   >
-    <g transform={session.camera.transform()}>
+    <g transform={gaze.camera.transform()}>
       <Scenery rail={session.rail}/>
       for index, joint in session.couplings key index {
         if @in_sight.has(index) or @in_sight.has(index + 1) {
@@ -82,7 +84,7 @@ pub view CloseUp() {
           </g>
         }
       }
-      if session.grip is some(held) and held.touch.picture == :closeup {
+      if holding.grip is some(held) and held.touch.picture == :closeup {
         (hook, hand) = (session.poses[held.vehicle].raised(body_height), held.touch.place)
         <Band
           from={(hook.x, -hook.height)}

@@ -1,5 +1,8 @@
 // The keyboard's shortcuts.
 import widgets/shortcuts { Command }
+import ./holding
+import ./layouts
+import ./playback
 import ./session
 
 // This is an ordinary drag, at half a meter a second.
@@ -51,19 +54,19 @@ pub fn press(event: KeyEvent) {
     :nudge_left => session.nudge(:left)
     :nudge_right => session.nudge(:right)
     :snatch => session.snatch()
-    :drag_left => session.grab_by_key(event.code, -drag_effort)
-    :hold => session.grab_by_key(event.code, 0)
-    :drag_right => session.grab_by_key(event.code, drag_effort)
+    :drag_left => holding.grab_by_key(event.code, -drag_effort)
+    :hold => holding.grab_by_key(event.code, 0)
+    :drag_right => holding.grab_by_key(event.code, drag_effort)
     :brake_off => session.set_lever(:off)
     :brake_engine => session.set_lever(:engine)
     :brake_train => session.set_lever(:train)
-    :handbrake => session.toggle_handbrake()
+    :handbrake => layouts.toggle_handbrake()
     :uncouple => session.uncouple()
     :previous => session.choose(max(session.chosen - 1, 0))
     :next => session.choose(min(session.chosen + 1, session.railway.train.wagon_count()))
-    :pause => session.toggle_pause()
-    :reset => session.reset()
+    :pause => playback.toggle_pause()
+    :reset => layouts.reset()
   }
 }
 
-pub fn release(event: KeyEvent) { session.let_go_of_key(event.code) }
+pub fn release(event: KeyEvent) { holding.release_key(event.code) }

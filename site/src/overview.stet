@@ -1,6 +1,8 @@
 // The whole line from end to end, with a mark over each coupling.
 import ./band { Band }
+import ./gaze
 import ./grip { Touch }
+import ./holding
 import ./mark { Mark, Wedge }
 import ./plan { height, placement, x_of, y_of }
 import ./posts { Posts }
@@ -23,7 +25,7 @@ fn press(event: PointerEvent) {
   number = rail.nearest(session.poses, touch(event).place.x)
   pose = session.poses[number]
   if event.button == 0 and (x - x_of(pose)).hypot(y - y_of(pose)) < grab_radius {
-    session.grab(number, touch(event))
+    holding.grab(number, touch(event))
   }
 }
 
@@ -35,15 +37,15 @@ pub view Overview() {
     role="group"
     aria-label="The whole line"
     on.pointerdown={press(event)}
-    on.pointermove={session.drag(touch(event))}
-    on.pointerup={session.let_go(event.id)}
-    on.pointercancel={session.let_go(event.id)}
+    on.pointermove={holding.drag(touch(event))}
+    on.pointerup={holding.release_pointer(event.id)}
+    on.pointercancel={holding.release_pointer(event.id)}
   >
     <Spotlight/>
     <Line/>
     <Posts/>
     <SmallTrain/>
-    if session.grip is some(held) and held.touch.picture == :overview {
+    if holding.grip is some(held) and held.touch.picture == :overview {
       (hook, hand) = (session.poses[held.vehicle], held.touch.place)
       <Band
         from={(x_of(hook), y_of(hook) - 5.0)}
@@ -56,11 +58,11 @@ pub view Overview() {
 
 // This lights the part of the line that the close-up shows.
 view Spotlight() {
-  live width = session.camera.span() * plan.scale
+  live width = gaze.camera.span() * plan.scale
 
   <rect
     class="spotlight"
-    x={x_of(session.camera.focus) - @width / 2.0}
+    x={x_of(gaze.camera.focus) - @width / 2.0}
     width={@width}
     height={height}
   />

@@ -1,6 +1,7 @@
 // The knobs under the whole line, which raise and lower the track.
 import page
 import ./address
+import ./layouts
 import ./plan { height, x_of, y_of }
 import ./rail { Pose }
 import ./screen
@@ -38,14 +39,14 @@ view Knob(post: Post) {
 
   fn follow(event: PointerEvent) {
     if @hold is some(held) and held.pointer == event.id {
-      session.bend(
+      layouts.bend(
         post,
         (pointer_height(event) + held.offset).round().to_int_clamped(0, track.max_height),
       )
     }
   }
 
-  fn raise(by: Int) { session.bend(post, (@level + by).clamp(0, track.max_height)) }
+  fn raise(by: Int) { layouts.bend(post, (@level + by).clamp(0, track.max_height)) }
 
   <g class="post" transform="translate({x_of(@pose)} {y_of(@pose) + drop})">
     <path class="pole" d="M 0 {1.0 - drop} V {height}"/>

@@ -4,6 +4,7 @@ import ./coupling { Coupling, State, millimeter }
 import ./helpers { numbers, open_page, outline_in_key, span, time_on, wedged }
 import ./rail { Pose }
 import ./recorder { Ink, Sheet }
+import ./scenes { Scene }
 
 with test_tabs
 

@@ -1,5 +1,7 @@
 // The buttons that move the train, and those that control time.
 import icons { Icon }
+import ./layouts
+import ./playback
 import ./railway { Lever, Throttle }
 import ./session
 import ./sound
@@ -79,29 +81,29 @@ view Shunting() {
       class="handbrake"
       disabled={session.chosen == 0}
       aria-pressed={session.handbrakes.has(session.chosen)}
-      on.click={session.toggle_handbrake()}
+      on.click={layouts.toggle_handbrake()}
     >
       <Icon name={icons.circle_parking}/>"Handbrake"
     </button>
-    <button class="ghost" on.click={session.release_handbrakes()}>"Release all handbrakes"</button>
+    <button class="ghost" on.click={layouts.release_handbrakes()}>"Release all handbrakes"</button>
   </div>
 }
 
 view Playback() {
   <div class="group playback">
-    <button class="ghost pause" on.click={session.toggle_pause()}>
-      if session.is_paused {
+    <button class="ghost pause" on.click={playback.toggle_pause()}>
+      if playback.is_paused {
         <Icon name={icons.play}/>"Play"
       } else {
         <Icon name={icons.pause}/>"Pause"
       }
     </button>
-    <button class="ghost" aria-pressed={session.is_slow} on.click={session.toggle_slow()}>
+    <button class="ghost" aria-pressed={playback.is_slow} on.click={playback.toggle_slow()}>
       <Icon name={icons.snail}/>"Slow"
     </button>
     <button class="ghost" aria-pressed={sound.is_on} on.click={sound.toggle()}>
       <Icon name={if sound.is_on { icons.volume_2 } else { icons.volume_x }}/>"Sound"
     </button>
-    <button class="ghost" on.click={session.reset()}><Icon name={icons.rotate_ccw}/>"Reset"</button>
+    <button class="ghost" on.click={layouts.reset()}><Icon name={icons.rotate_ccw}/>"Reset"</button>
   </div>
 }

@@ -1,6 +1,7 @@
 // Where the train is made up: its length, its free play and its loads.
 import ./address
 import ./coupling
+import ./layouts
 import ./session
 import ./sharing { ShareButton }
 import ./stock { Bodywork, Wheels }
@@ -27,7 +28,7 @@ pub view Yard() {
         max={train.max_wagons}
         value={Int(@loads.size)}
         on.pointerdown={address.begin_drag(event)}
-        on.input={session.set_length(value, @brush)}
+        on.input={layouts.set_length(value, @brush)}
       />
       <b>"{@loads.size}"</b>
       <label for="play">"Free play"</label>
@@ -38,7 +39,7 @@ pub view Yard() {
         max={coupling.max_play}
         value={@play}
         on.pointerdown={address.begin_drag(event)}
-        on.input={session.set_play(value)}
+        on.input={layouts.set_play(value)}
       />
       <b>"{@play} mm"</b>
     </div>
@@ -46,7 +47,7 @@ pub view Yard() {
     <Tiles brush={@brush}/>
     <footer>
       <span>"Pick a load, then click or sweep over wagons."</span>
-      <button class="small" on.click={session.load(1, @loads.size, @brush)}>"Load all"</button>
+      <button class="small" on.click={layouts.load(1, @loads.size, @brush)}>"Load all"</button>
     </footer>
   </section>
 }
@@ -72,7 +73,7 @@ view Tiles(brush: Cargo) {
   // Only a mouse's own movement sweeps. A pointer also enters a tile when a finger lands on it, or
   // when the page scrolls under it.
   fn sweep_to(number: Int) {
-    if @sweep_from is some(from) and from != number { session.load(from, number, brush) }
+    if @sweep_from is some(from) and from != number { layouts.load(from, number, brush) }
   }
 
   <div
@@ -90,7 +91,7 @@ view Tiles(brush: Cargo) {
         data-body={cargo.name}
         class.handbraked={is_set}
         aria-label="Wagon {number}: {cargo.name}{if is_set { ", handbrake set" } else { "" }}"
-        on.click={session.load(number, number, brush)}
+        on.click={layouts.load(number, number, brush)}
         on.pointerdown={if event.button == 0 and not event.touch { @sweep_from = number }}
         on.mousemove={sweep_to(number)}
       >
