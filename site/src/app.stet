@@ -1,10 +1,10 @@
 // A toy freight train whose couplings have free play.
 import widgets/toasts
-import ./address
 import ./chart { Chart }
 import ./closeup { CloseUp }
 import ./frames  // Importing this starts its loop.
 import ./guide { Guide }
+import ./history
 import ./keys
 import ./layouts
 import ./overview { Overview }
@@ -18,8 +18,8 @@ view Page() {
     class="light"
     on.keydown={keys.press(event)}
     on.keyup={keys.release(event)}
-    on.pointerup={address.end_drag(event)}
-    on.pointercancel={address.end_drag(event)}
+    on.pointerup={history.leave_drag(event)}
+    on.pointercancel={history.leave_drag(event)}
   >
     <header>
       <h1>"Slack in a Freight Train"</h1>

@@ -1,4 +1,3 @@
-// What the browser's Back undoes.
 import test_tabs { BrowserTab, css }
 import ./helpers { loads_in_address, numbers, open_level_train, open_page, tile }
 

@@ -1,5 +1,4 @@
 // The player's hold on the chosen vehicle, by a pointer or by a key.
-import ./address
 import ./grip { Grip, Touch }
 import ./playback
 import ./railway { Hand }
@@ -52,6 +51,5 @@ task let_go_on_leaving {
   loop {
     await Window.wait_for(["blur"])
     let_go_of_train()
-    address.end_drags()
   }
 }

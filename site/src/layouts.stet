@@ -4,6 +4,7 @@ import widgets/toasts
 import ./address
 import ./coupling { Play }
 import ./gaze
+import ./history { Change }
 import ./link
 import ./playback
 import ./railway { Layout, Railway }
@@ -41,7 +42,7 @@ task follow_address {
 // A scene's button also makes a step of Back, and ends a pause.
 pub fn press_scene_button(next: Scene) {
   switch_to_scene(next)
-  address.keep_scene(next)
+  history.keep_scene(next)
   playback.resume()
 }
 
@@ -68,15 +69,15 @@ fn stand_at_start(take layout: Layout) {
 pub fn reset() { stand_at_start(session.railway.layout) }
 
 // Every change that the player makes to the layout ends with this.
-fn keep_change(control: Str = "") {
+fn keep_change(change: Change) {
   @scene = none
-  address.keep_layout(session.railway.layout, control)
+  history.keep_change(change, session.railway.layout)
 }
 
 pub fn bend(post: Post, height: Height) {
   if session.track.heights[post] == height { return }
   session.bend(post, height)
-  keep_change(control: "post {post}")
+  keep_change(:bend(post))
 }
 
 // Loads the wagons from one number to another, which may be in either order.
@@ -85,21 +86,21 @@ pub fn load(from: Int, to: Int, cargo: Cargo) {
     if min(from, to) <= wagon <= max(from, to) { session.load(wagon, cargo) }
   }
 
-  keep_change(control: "wagon {from}")
+  keep_change(:loads(from))
 }
 
 // The engine has none.
 pub fn toggle_handbrake() {
   if session.chosen == 0 { return }
   session.set_handbrake(session.chosen, not session.handbrakes.has(session.chosen))
-  keep_change()
+  keep_change(:handbrakes)
 }
 
 pub fn release_handbrakes() {
   if session.handbrakes.is_empty() { return }
   for wagon in session.handbrakes.keys() { session.set_handbrake(wagon, false) }
 
-  keep_change()
+  keep_change(:handbrakes)
 }
 
 // Wagons come back from the siding first, and any new ones carry `cargo`.
@@ -116,10 +117,10 @@ pub fn set_length(wagons: Size, cargo: Cargo) {
   loads = stock[..wagons].map(it => it.cargo)
   set = List.filled_by(wagons, index => index + 1).filter(n => stock[n - 1].has_handbrake_set)
   stand_at_start(Layout { ..layout, loads, handbrakes: Set.of(set) })
-  keep_change(control: "length")
+  keep_change(:length)
 }
 
 pub fn set_play(play: Play) {
   stand_at_start(Layout { ..session.railway.layout, play })
-  keep_change(control: "free play")
+  keep_change(:free_play)
 }

@@ -1,6 +1,6 @@
 // The knobs under the whole line, which raise and lower the track.
 import page
-import ./address
+import ./history
 import ./layouts
 import ./plan { height, x_of, y_of }
 import ./rail { Pose }
@@ -33,7 +33,7 @@ view Knob(post: Post) {
     // A wagon overhead mustn't be picked up too.
     event.stop_propagation()
     if event.button != 0 { return }
-    address.begin_drag(event)
+    history.join_drag(event)
     @hold = Hold { pointer: event.id, offset: F64(@level) - pointer_height(event) }
   }
 

@@ -1,6 +1,6 @@
 // Where the train is made up: its length, its free play and its loads.
-import ./address
 import ./coupling
+import ./history
 import ./layouts
 import ./session
 import ./sharing { ShareButton }
@@ -27,7 +27,7 @@ pub view Yard() {
         min="1"
         max={train.max_wagons}
         value={Int(@loads.size)}
-        on.pointerdown={address.begin_drag(event)}
+        on.pointerdown={history.join_drag(event)}
         on.input={layouts.set_length(value, @brush)}
       />
       <b>"{@loads.size}"</b>
@@ -38,7 +38,7 @@ pub view Yard() {
         min="0"
         max={coupling.max_play}
         value={@play}
-        on.pointerdown={address.begin_drag(event)}
+        on.pointerdown={history.join_drag(event)}
         on.input={layouts.set_play(value)}
       />
       <b>"{@play} mm"</b>
