@@ -3,9 +3,9 @@ import ./band { Band }
 import ./camera { placement }
 import ./coupling { Coupling, State }
 import ./gaze
-import ./grip { Touch }
 import ./holding
 import ./mark { Wedge }
+import ./picking { Draggable, body_height }
 import ./rail { Pose, millimeters }
 import ./recorder { Bang }
 import ./scenery { Scenery }
@@ -18,8 +18,6 @@ import ./vehicle { Brake }
 // These are in millimeters.
 const coupling_height = 14.5
 const pin_radius = 2.6
-const body_height = 33.0
-const grab_radius = 55.0
 
 live vehicles = session.railway.train.vehicles
 
@@ -27,32 +25,14 @@ live in_sight = List
   .filled_by(@vehicles.size, number => number)
   .filter(number => gaze.camera.shows(millimeters(@vehicles[number].position)))
 
-fn touch(event: PointerEvent) -> Touch {
-  (x, y) = screen.point(event)
-  place = gaze.camera.place_at(x, y)
-  Touch { pointer: event.id, picture: :closeup, span: gaze.camera.span(), place }
-}
-
-fn press(event: PointerEvent) {
-  pressed = touch(event)
-  middles = session.poses.map(pose => pose.raised(body_height))
-  number = rail.nearest(middles, pressed.place.x)
-  if event.button == 0 and middles[number].distance_to(pressed.place) < grab_radius {
-    holding.grab(number, pressed)
-  }
-}
-
 pub view CloseUp() {
-  <svg
+  <Draggable
+    picture={:closeup}
     id="closeup"
     class="drawing"
     viewBox="0 0 {screen.width} {camera.height}"
     role="img"
     aria-label="A close-up of the train"
-    on.pointerdown={press(event)}
-    on.pointermove={holding.drag(touch(event))}
-    on.pointerup={holding.release_pointer(event.id)}
-    on.pointercancel={holding.release_pointer(event.id)}
   >
     <g transform={gaze.camera.transform()}>
       <Scenery rail={session.rail}/>
@@ -84,8 +64,8 @@ pub view CloseUp() {
           </g>
         }
       }
-      if holding.grip is some(held) and held.touch.picture == :closeup {
-        (hook, hand) = (session.poses[held.vehicle].raised(body_height), held.touch.place)
+      if holding.grip is some(held) and held.pointer.picture == :closeup {
+        (hook, hand) = (session.poses[held.vehicle].raised(body_height), held.pointer.place)
         <Band
           from={(hook.x, -hook.height)}
           to={(hand.x, -hand.height)}
@@ -93,7 +73,7 @@ pub view CloseUp() {
         />
       }
     </g>
-  </svg>
+  </Draggable>
 }
 
 // The link belongs to the vehicle ahead, and the pin to the one behind.

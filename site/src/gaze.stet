@@ -13,7 +13,7 @@ pub live camera = Camera(session.rail, @along, screen.width)
 
 pub fn glide_to_chosen(milliseconds: F64) {
   // The close-up keeps still under a hand, or the pointer's place would run away with the wagon.
-  if holding.grip?.touch.picture == :closeup { return }
+  if holding.grip?.pointer.picture == :closeup { return }
   @along = camera.glide(@along, @chosen_along, milliseconds)
 }
 

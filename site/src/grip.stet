@@ -8,31 +8,32 @@ const full_stretch = 0.55
 
 pub type Picture = closeup | overview
 
-// Where a pointer is on the table. `span` is how many millimeters its picture shows across.
-pub data Touch { pointer: Int, picture: Picture, span: F64, place: Pose }
+// Where a mouse, a finger or a pen is on the table. `span` is how many millimeters its picture
+// shows across.
+pub data Pointer { id: Int, picture: Picture, span: F64, place: Pose }
 
 pub type Grip {
   pub readonly vehicle: Int,
-  pub readonly touch: Touch,
+  pub readonly pointer: Pointer,
   // How far to the right of its middle the vehicle was picked up.
   offset: F64,
 }
 
-pub fn Grip.new(vehicle: Int, poses: [Pose], touch: Touch) -> Grip {
-  Grip { vehicle, touch, offset: touch.place.x - poses[vehicle].x }
+pub fn Grip.new(vehicle: Int, poses: [Pose], pointer: Pointer) -> Grip {
+  Grip { vehicle, pointer, offset: pointer.place.x - poses[vehicle].x }
 }
 
 // Follows its own pointer, and returns false for any other.
-pub fn Grip.follow(edit self, touch: Touch) -> Bool {
-  if touch.pointer != @touch.pointer { return false }
-  @touch = touch
+pub fn Grip.follow(edit self, pointer: Pointer) -> Bool {
+  if pointer.id != @pointer.id { return false }
+  @pointer = pointer
   true
 }
 
 // How far the band is stretched, from -1 for a full pull to the left, to 1.
 pub fn Grip.strain(self, poses: [Pose]) -> F64 {
-  lead = @touch.place.x - @offset - poses[@vehicle].x
-  (lead / (full_stretch * @touch.span)).clamp(-1.0, 1.0)
+  lead = @pointer.place.x - @offset - poses[@vehicle].x
+  (lead / (full_stretch * @pointer.span)).clamp(-1.0, 1.0)
 }
 
 pub fn Grip.hand(self, poses: [Pose]) -> Hand {

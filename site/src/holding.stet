@@ -1,5 +1,5 @@
 // The player's hold on the chosen vehicle, by a pointer or by a key.
-import ./grip { Grip, Touch }
+import ./grip { Grip, Pointer }
 import ./playback
 import ./railway { Hand }
 import ./session
@@ -13,15 +13,15 @@ var key_grip: KeyGrip? = none
 // What the train feels. If a pointer and a key both have hold of it, that's the pointer.
 pub live hand = if @grip is some(held) { held.hand(session.poses) } else { @key_grip?.hand }
 
-pub fn grab(number: Int, touch: Touch) {
-  if @grip is some(held) and held.touch.pointer != touch.pointer { return }
+pub fn grab(number: Int, pointer: Pointer) {
+  if @grip is some(held) and held.pointer.id != pointer.id { return }
   session.choose(number)
-  @grip = Grip(number, session.poses, touch)
+  @grip = Grip(number, session.poses, pointer)
 }
 
-pub fn drag(touch: Touch) {
+pub fn drag(pointer: Pointer) {
   var moved = @grip else return
-  if not moved.follow(touch) { return }
+  if not moved.follow(pointer) { return }
   @grip = moved
 
   // A click that only chooses a wagon may wobble a little.
@@ -29,7 +29,7 @@ pub fn drag(touch: Touch) {
 }
 
 pub fn release_pointer(id: Int) {
-  if @grip?.touch.pointer == id { @grip = none }
+  if @grip?.pointer.id == id { @grip = none }
 }
 
 pub fn grab_by_key(code: Str, effort: Int) {

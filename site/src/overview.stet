@@ -1,59 +1,37 @@
 // The whole line from end to end, with a mark over each coupling.
 import ./band { Band }
 import ./gaze
-import ./grip { Touch }
 import ./holding
 import ./mark { Mark, Wedge }
+import ./picking { Draggable }
 import ./plan { height, placement, x_of, y_of }
 import ./posts { Posts }
-import ./rail
 import ./screen
 import ./session
 import ./track
 
-const grab_radius = 24.0
-
-fn touch(event: PointerEvent) -> Touch {
-  (x, y) = screen.point(event)
-  place = plan.place_at(x, y)
-  Touch { pointer: event.id, picture: :overview, span: screen.width / plan.scale, place }
-}
-
-// The wagons are small here, so a press takes the nearest one.
-fn press(event: PointerEvent) {
-  (x, y) = screen.point(event)
-  number = rail.nearest(session.poses, touch(event).place.x)
-  pose = session.poses[number]
-  if event.button == 0 and (x - x_of(pose)).hypot(y - y_of(pose)) < grab_radius {
-    holding.grab(number, touch(event))
-  }
-}
-
 pub view Overview() {
-  <svg
+  <Draggable
+    picture={:overview}
     id="overview"
     class="drawing"
     viewBox="0 0 {screen.width} {height}"
     role="group"
     aria-label="The whole line"
-    on.pointerdown={press(event)}
-    on.pointermove={holding.drag(touch(event))}
-    on.pointerup={holding.release_pointer(event.id)}
-    on.pointercancel={holding.release_pointer(event.id)}
   >
     <Spotlight/>
     <Line/>
     <Posts/>
     <SmallTrain/>
-    if holding.grip is some(held) and held.touch.picture == :overview {
-      (hook, hand) = (session.poses[held.vehicle], held.touch.place)
+    if holding.grip is some(held) and held.pointer.picture == :overview {
+      (hook, hand) = (session.poses[held.vehicle], held.pointer.place)
       <Band
         from={(x_of(hook), y_of(hook) - 5.0)}
         to={(x_of(hand), y_of(hand))}
         strain={held.strain(session.poses)}
       />
     }
-  </svg>
+  </Draggable>
 }
 
 // This lights the part of the line that the close-up shows.
@@ -107,7 +85,13 @@ view SmallTrain() {
       data-body={session.bodies[number].kind()}
       transform={placement(pose)}
     >
-      <rect x={-@length / 2.0} y="-8" width={@length} height="6.5" rx="1"/>
+      <rect
+        x={-@length / 2.0}
+        y={-plan.wagon_top}
+        width={@length}
+        height={plan.wagon_height}
+        rx="1"
+      />
       if number == 0 {
         <path d="M {@length / 2.0} -7 v -5 H 0.5 v 5 M {-@length / 2.0} -7 v -4 h 2 v 4"/>
       }

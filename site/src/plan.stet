@@ -10,8 +10,10 @@ const margin = 22.0
 const floor = 130.0
 const lift = 0.1
 
-// The middle of a wagon is drawn this far above the rail.
-const wagon_middle = 4.75
+// A wagon is drawn as a box, whose top is this far above the rail.
+pub const wagon_top = 8.0
+pub const wagon_height = 6.5
+const wagon_middle = wagon_top - wagon_height / 2.0
 
 // How far across the picture a millimeter goes.
 pub live scale = (screen.width - 2.0 * margin) / F64(track.length)

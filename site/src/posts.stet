@@ -27,7 +27,7 @@ view Knob(post: Post) {
   live pose = session.rail.at_post(post)
 
   fn pick_up(event: PointerEvent) {
-    // A browser gives a knob the touches that land near it too, even one that's on a wagon.
+    // A browser gives a knob the fingers that land near it too, even one that's on a wagon.
     if event.touch and is_nearer_a_wagon(event, @pose) { return }
 
     // A wagon overhead mustn't be picked up too.
