@@ -1,13 +1,13 @@
 // Whole railways under their brakes.
 import ./coupling { State, millimeter, newton }
-import ./helpers { braked, level_train, railway_at, span }
+import ./helpers { braked, coal_railway, railway_at, span }
 import ./railway { Railway }
 import ./scenes
 
 fn is_still(railway: Railway) -> Bool { railway.train.vehicles.all(it => it.speed == 0) }
 
 test "an application and its release both travel down a standing train, and move nothing" {
-  var railway = level_train(wagons: 60)
+  var railway = coal_railway(wagons: 60)
   start = copy railway.train
   railway.lever = :train
   expect braked(railway) == [0]
@@ -22,7 +22,7 @@ test "an application and its release both travel down a standing train, and move
 }
 
 fn running_train() -> Railway {
-  var railway = level_train()
+  var railway = coal_railway()
   railway.throttle = :ahead
   railway.run(6000)
   railway.throttle = :off
@@ -56,7 +56,7 @@ test "the train's brakes stop it within two and a half seconds, and leave it bun
 }
 
 test "an engine that pulls against the brakes draws out half the train, and stalls" {
-  var railway = level_train()
+  var railway = coal_railway()
   tail = copy railway.train.vehicles[20..]
   railway.lever = :train
   railway.run(2000)
@@ -87,7 +87,7 @@ test "a breakaway brakes the wagons but not the engine, and coupling on releases
 }
 
 test "a wagon that's snatched off brakes itself to a stand, whatever the lever says" {
-  var railway = level_train(middle: 2500)
+  var railway = coal_railway(middle: 2500)
   start = railway.train.vehicles[30].position
   railway.snatch(30)
   while railway.train.partings() == [] { railway.run(1) }
@@ -113,7 +113,7 @@ test "a wagon that's snatched off brakes itself to a stand, whatever the lever s
 }
 
 test "a handbrake takes the air brake's place at once, and the air goes past it" {
-  var railway = level_train(wagons: 3)
+  var railway = coal_railway(wagons: 3)
   railway.set_handbrake(2, true)
   expect railway.brakes() == [:off, :off, :hand, :off]
   railway.lever = :train

@@ -1,4 +1,4 @@
-import ./track { Height, Post, Track }
+import ./track { Bend, Track, bent_by }
 
 test "a point of the picture is found on the table when the camera leans" {
   // Leaning by 30 degrees, 250 units to the right is 200 mm up that slope.
@@ -32,13 +32,10 @@ type Width = Int where 420 <= it <= 1200
 
 // The arrow's top is 70 mm above the rail. A word reaches 33 mm below it, and 78 mm to each side.
 test "wherever a vehicle is on any track, its arrow and its couplings' words are in the picture" (
-  bends: List<(Post, Height)>,
+  bends: List<Bend>,
   width: Width,
 ) {
-  var bent = Track.level()
-  for (post, level) in bends { bent.bend(post, level) }
-
-  rail = Rail(bent)
+  rail = Rail(bent_by(bends))
   for along in 36..=9964 by 73 {
     shot = Camera(rail, F64(along), F64(width))
     expect is_in_picture(shot, rail.at(F64(along)).raised(70.0))

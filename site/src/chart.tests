@@ -1,5 +1,5 @@
 import test_tabs { css, wait }
-import ./helpers { numbers, open_level_line, open_level_train, open_page, set_lever }
+import ./helpers { numbers, open_coal_train, open_heavy_tail_at_rest, open_page, set_lever }
 
 with test_tabs
 
@@ -41,7 +41,7 @@ test "a nudge into the train is the hardest push, until Reset" {
 
 // The air reaches wagons 1 and 3 after 50 and 150 ms, which are in the samples from 40 and 140.
 test "each wagon's row has a line from when its brake came on, and the key says so" {
-  tab = open_level_train(wagons: 3)
+  tab = open_coal_train(wagons: 3)
   tab.click("Pause")
   tab.type("Chosen wagon", "2")
   tab.click("Handbrake")
@@ -55,7 +55,7 @@ test "each wagon's row has a line from when its brake came on, and the key says 
 }
 
 test "a parted wagon's brake shows over the solid ink of its row" {
-  tab = open_level_train(wagons: 3)
+  tab = open_coal_train(wagons: 3)
   tab.click("Snatch")
   wait(800ms)
   expect numbers(tab, ".paper g:first-child [data-state=parted] ~ .braking", "d")[1] == 3.0
@@ -71,7 +71,7 @@ test "the paper scrolls left by a second each second" {
 
 // The plot is 728 by 172, so a second is 91 across, and each of 40 rows is 4.3 high.
 test "the labels and the loads line up with the paper" {
-  tab = open_level_line()
+  tab = open_heavy_tail_at_rest()
   expect tab.attribute(css(".paper"), "width") == "728"
   for (label, x) in [("now", "728"), ("2 s ago", "546"), ("8 s ago", "0")] {
     expect tab.attribute(css("#chart .time", text: label), "x") == x

@@ -3,7 +3,7 @@
 // The sums are in millijoules, meters, kilograms and seconds, and have their own figures for
 // gravity and the springs. A nudge gives a coal wagon 36 mJ.
 import ./coupling { Play, millimeter }
-import ./track { Distance, Height, Post, Track }
+import ./track { Bend, Distance, Track, bent_by }
 import ./train { Loads, Train }
 import ./vehicle { Brake, Cargo, Vehicle }
 
@@ -84,7 +84,7 @@ fn coast(take train: Train, on: Track, milliseconds: Int, pattern: [Brake] = [:o
 type Knock = Int where -2_000_000 <= it <= 2_000_000
 
 test "a train gains no energy, wherever it's knocked on any track" (
-  bends: List<(Post, Height)>,
+  bends: List<Bend>,
   loads: Loads,
   play: Play,
   middle: Distance,
@@ -92,16 +92,13 @@ test "a train gains no energy, wherever it's knocked on any track" (
   speed: Knock,
 ) {
   set_time_limit(120s)
-  var bent = Track.level()
-  for (post, height) in bends { bent.bend(post, height) }
-
   var train = Train(loads, play, middle)
   train.knock(Int(at) % train.vehicles.size, speed)
-  _ = coast(train, bent, 8000)
+  _ = coast(train, bent_by(bends), 8000)
 }
 
 test "a braked train gains no energy either" (
-  bends: List<(Post, Height)>,
+  bends: List<Bend>,
   loads: Loads,
   play: Play,
   middle: Distance,
@@ -110,16 +107,13 @@ test "a braked train gains no energy either" (
   pattern: [Brake; 5],
 ) {
   set_time_limit(120s)
-  var bent = Track.level()
-  for (post, height) in bends { bent.bend(post, height) }
-
   var train = Train(loads, play, middle)
   train.knock(Int(at) % train.vehicles.size, speed)
-  _ = coast(train, bent, 8000, pattern: pattern)
+  _ = coast(train, bent_by(bends), 8000, pattern: pattern)
 }
 
 test "nor does one that's uncoupled, though its parts run into each other" (
-  bends: List<(Post, Height)>,
+  bends: List<Bend>,
   loads: Loads,
   play: Play,
   middle: Distance,
@@ -128,14 +122,11 @@ test "nor does one that's uncoupled, though its parts run into each other" (
   cuts: [u8; 3],
 ) {
   set_time_limit(120s)
-  var bent = Track.level()
-  for (post, height) in bends { bent.bend(post, height) }
-
   var train = Train(loads, play, middle)
   train.knock(Int(at) % train.vehicles.size, speed)
   for cut in cuts { train.uncouple(Int(cut) % loads.size + 1) }
 
-  _ = coast(train, bent, 8000)
+  _ = coast(train, bent_by(bends), 8000)
 }
 
 test "sixty wagons gain no energy as they run off the highest hump into a buffer stop" {

@@ -1,5 +1,5 @@
 import test_tabs { BrowserTab, css, wait }
-import ./helpers { open_level_line, place }
+import ./helpers { open_heavy_tail_at_rest, place }
 
 with test_tabs
 
@@ -11,7 +11,7 @@ fn hold(tab: BrowserTab, picture: Str, x: F64, y: F64 = 90.0) {
 }
 
 test "a wagon that's dragged in the close-up comes to the pointer, and brings the train" {
-  tab = open_level_line()
+  tab = open_heavy_tail_at_rest()
   (held, engine) = (place(tab, 22), place(tab, 0))
   hold(tab, "#closeup", 870.0)
   expect tab.texts(css("#chosen")) == ["Wagon 22"]
@@ -31,7 +31,7 @@ test "a wagon that's dragged in the close-up comes to the pointer, and brings th
 
 test "on the whole line, a steady pull tows the train and a yank parts it" {
   (reach, partings) = each((100.0, 0), (360.0, 1))
-  tab = open_level_line()
+  tab = open_heavy_tail_at_rest()
   (tail, engine) = (place(tab, 40), place(tab, 0))
   hold(tab, "#overview", tail)
   expect tab.texts(css("#chosen")) == ["Wagon 40"]
@@ -47,13 +47,13 @@ test "on the whole line, a steady pull tows the train and a yank parts it" {
 test "a press on the sky or on bare track picks nothing up" {
   (picture, x, y) =
     each(("#closeup", 850.0, 5.0), ("#overview", 500.0, 20.0), ("#overview", 200.0, 95.0))
-  tab = open_level_line()
+  tab = open_heavy_tail_at_rest()
   hold(tab, picture, x, y: y)
   expect tab.count(css(".band")) == 0 and tab.texts(css("#chosen")) == ["Wagon 20"]
 }
 
 test "choosing a wagon leaves the page paused, and dragging it starts time again" {
-  tab = open_level_line()
+  tab = open_heavy_tail_at_rest()
   tab.click("Pause")
   hold(tab, "#closeup", 725.0)
   expect tab.is_visible("Play")
@@ -62,7 +62,7 @@ test "choosing a wagon leaves the page paused, and dragging it starts time again
 }
 
 test "a wagon is let go if its train is replaced by a shorter one" {
-  tab = open_level_line()
+  tab = open_heavy_tail_at_rest()
   hold(tab, "#overview", place(tab, 40))
   tab.press_in("Run-in", "enter")
   tab.point_at(css("#overview"), 1000.0, 90.0)
@@ -71,7 +71,7 @@ test "a wagon is let go if its train is replaced by a shorter one" {
 }
 
 test "a second finger doesn't steal or drop the wagon, and an interruption lets it go" {
-  tab = open_level_line()
+  tab = open_heavy_tail_at_rest()
   tab.finger_down(css("#closeup"), 725.0, 90.0)
   tab.finger_down(css("#closeup"), 350.0, 90.0, finger: 2)
   tab.finger_up(finger: 2)
@@ -81,7 +81,7 @@ test "a second finger doesn't steal or drop the wagon, and an interruption lets 
 }
 
 test "an interruption lets go on the whole line too" {
-  tab = open_level_line()
+  tab = open_heavy_tail_at_rest()
   tab.finger_down(css("#overview"), 600.0, 90.0)
   expect tab.count(css(".band")) == 1
   tab.cancel_touch()
@@ -89,7 +89,7 @@ test "an interruption lets go on the whole line too" {
 }
 
 test "leaving the tab lets go" {
-  tab = open_level_line()
+  tab = open_heavy_tail_at_rest()
   hold(tab, "#closeup", 725.0)
   expect tab.count(css(".band")) == 1
   tab.hide()

@@ -1,5 +1,5 @@
 import test_tabs { BrowserTab, css, wait }
-import ./helpers { open_level_train, open_page, place, set_lever, settings, span, wedged }
+import ./helpers { open_coal_train, open_page, place, set_lever, settings, span, wedged }
 
 with test_tabs
 
@@ -12,7 +12,7 @@ fn framed(tab: BrowserTab) -> List<Text> { tab.texts(css(".tiles .handbraked")) 
 
 test "the button and the key set and release the chosen wagon's handbrake at once" {
   by_key = each(false, true)
-  tab = open_level_train(wagons: 4)
+  tab = open_coal_train(wagons: 4)
   tab.click("Pause")
   for is_set in [true, false] {
     if by_key { tab.press("h") } else { tab.click("Handbrake") }
@@ -33,7 +33,7 @@ test "the engine has no handbrake, and releasing none leaves a scene as it is" {
 }
 
 test "the close-up tells a handbrake from an air brake" {
-  tab = open_level_train(wagons: 3)
+  tab = open_coal_train(wagons: 3)
   press_handbrake(tab, 2)
   set_lever(tab, "Train")
   wait(400ms)
@@ -42,7 +42,7 @@ test "the close-up tells a handbrake from an air brake" {
 }
 
 test "setting a handbrake or releasing them all doesn't stand the train back at its start" {
-  tab = open_level_train(wagons: 3)
+  tab = open_coal_train(wagons: 3)
   start = place(tab, 0)
   tab.click("Ahead")
   set_lever(tab, "Engine")
@@ -56,7 +56,7 @@ test "setting a handbrake or releasing them all doesn't stand the train back at 
 
 test "handbrakes outlast a reload and being cut off, and Back undoes releasing them" {
   set_time_limit(120s)
-  tab = open_level_train()
+  tab = open_coal_train()
   for wagon in [3, 30] { press_handbrake(tab, wagon) }
 
   set_lever(tab, "Train")
@@ -76,7 +76,7 @@ test "handbrakes outlast a reload and being cut off, and Back undoes releasing t
 }
 
 test "a handbrake stays set through a new load, a new free play and Reset, but not a scene" {
-  tab = open_level_train(wagons: 4)
+  tab = open_coal_train(wagons: 4)
   press_handbrake(tab, 2)
   tab.click("Oil 160 g")
   tab.click("Load all")
@@ -88,7 +88,7 @@ test "a handbrake stays set through a new load, a new free play and Reset, but n
 }
 
 test "Back undoes the key's presses one at a time" {
-  tab = open_level_train(wagons: 4)
+  tab = open_coal_train(wagons: 4)
   for key in ["h", "e", "h", "h"] { tab.press(key) }
 
   expect framed(tab) == ["3"]

@@ -26,8 +26,9 @@ pub fn numbers(tab: BrowserTab, selector: Str, attribute: Str) -> List<F64> {
   text.replace("(", " ").replace(")", " ").split(' ').list().filter_map(word => word.to_float())
 }
 
-// Opens a level track, with 40 wagons standing still and wagon 20 in the middle of the line.
-pub fn open_level_line() -> BrowserTab {
+// The track is level, and has 20 empties and then 20 coal wagons. Wagon 20 is chosen, and is in the
+// middle of the line.
+pub fn open_heavy_tail_at_rest() -> BrowserTab {
   tab = open_page()
   tab.click("Heavy tail")
   tab.click("Reset")
@@ -47,8 +48,8 @@ pub fn outline_in_key(tab: BrowserTab, word: Str) -> Text {
     else panic("{word} has no outline")
 }
 
-// Thirty coal wagons on the level, with room to run ahead.
-pub fn open_level_train(wagons: Int = 30) -> BrowserTab {
+// Coal wagons on the level, with room to run ahead. `coal_railway` has them without a page.
+pub fn open_coal_train(wagons: Int = 30) -> BrowserTab {
   open_page(address: "/?railway=0.0.0.0.0.0.0.0.0.0.0-{"c".repeat(wagons)}-14-7500-even")
 }
 
@@ -58,6 +59,12 @@ pub fn set_lever(tab: BrowserTab, setting: Str) {
 
 // Where the throttle is, and then the brake lever.
 pub fn settings(tab: BrowserTab) -> List<Text> { tab.texts(css(".segmented [aria-pressed=true]")) }
+
+// In millimeters. The posts are numbered from 1, as on the page.
+pub fn post_height(tab: BrowserTab, post: Int) -> Int {
+  text = tab.attribute("Height of post {post}", "aria-valuenow") else panic("it has no height")
+  text.to_int() else panic("{text} isn't a whole number")
+}
 
 pub fn tile(number: Int) -> Text { css(".tiles :nth-child({number})") }
 
@@ -81,7 +88,7 @@ pub fn railway_at(code: Str) -> Railway {
   Railway(link.parse(code) else panic("{code} isn't a link"))
 }
 
-pub fn level_train(wagons: Int = 30, middle: Int = 7500, play: Int = 14) -> Railway {
+pub fn coal_railway(wagons: Int = 30, middle: Int = 7500, play: Int = 14) -> Railway {
   railway_at("0.0.0.0.0.0.0.0.0.0.0-{"c".repeat(wagons)}-{play}-{middle}-even")
 }
 

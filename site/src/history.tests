@@ -1,26 +1,22 @@
 import test_tabs { BrowserTab, css }
-import ./helpers { loads_in_address, numbers, open_level_train, open_page, tile }
+import ./helpers { loads_in_address, open_coal_train, open_page, post_height, tile }
 
 with test_tabs
 
-fn height_of(tab: BrowserTab, knob: Int) -> F64 {
-  numbers(tab, "[aria-label='Height of post {knob}']", "aria-valuenow")[0]
-}
-
 test "a run of key presses on one knob is one step of Back" {
-  tab = open_level_train(wagons: 10)
+  tab = open_coal_train(wagons: 10)
   level = tab.address()
   for knob in [2, 2, 2, 4, 4] { tab.press_in("Height of post {knob}", "up") }
 
-  expect height_of(tab, 2) == 150.0 and height_of(tab, 4) == 100.0
+  expect post_height(tab, 2) == 150 and post_height(tab, 4) == 100
   tab.back()
-  expect height_of(tab, 2) == 150.0 and height_of(tab, 4) == 0.0
+  expect post_height(tab, 2) == 150 and post_height(tab, 4) == 0
   tab.back()
-  expect height_of(tab, 2) == 0.0 and tab.address() == level
+  expect post_height(tab, 2) == 0 and tab.address() == level
 }
 
 test "a run of key presses on one slider is one step of Back" {
-  tab = open_level_train(wagons: 10)
+  tab = open_coal_train(wagons: 10)
   for slider in ["Wagons", "Wagons", "Free play", "Free play"] { tab.press_in(slider, "left") }
 
   expect tab.texts(css(".sliders b")) == ["8", "12 mm"]
@@ -31,7 +27,7 @@ test "a run of key presses on one slider is one step of Back" {
 }
 
 test "a sweep over the tiles is one step of Back, and a click after it is another" {
-  tab = open_level_train(wagons: 10)
+  tab = open_coal_train(wagons: 10)
   tab.click("Oil 160 g")
   tab.hover(tile(2))
   tab.pointer_down()

@@ -1,10 +1,10 @@
 import test_tabs { css, wait }
-import ./helpers { open_level_line, open_level_train, open_page, place }
+import ./helpers { open_coal_train, open_heavy_tail_at_rest, open_page, place }
 
 with test_tabs
 
 test "the keys choose a wagon, and stop at each end of the train" {
-  tab = open_level_line()
+  tab = open_heavy_tail_at_rest()
   tab.type("Wagons", "2")
   for (key, name) in [
     ("e", "Wagon 2"), ("q", "Wagon 1"), ("q", "Engine"), ("q", "Engine"), ("e", "Wagon 1"),
@@ -16,7 +16,7 @@ test "the keys choose a wagon, and stop at each end of the train" {
 
 test "a key that's held gives one nudge" {
   (key, sign) = each(("a", -1.0), ("d", 1.0))
-  tab = open_level_line()
+  tab = open_heavy_tail_at_rest()
   tab.type("Chosen wagon", "30")
   start = place(tab, 30)
   tab.key_down(key)
@@ -27,7 +27,7 @@ test "a key that's held gives one nudge" {
 }
 
 test "the keys snatch, pause and reset" {
-  tab = open_level_line()
+  tab = open_heavy_tail_at_rest()
   tab.type("Chosen wagon", "0")
   tab.press("s")
   wait(200ms)
@@ -39,7 +39,7 @@ test "the keys snatch, pause and reset" {
 }
 
 test "a key that's held drags the chosen wagon, and the train with it" {
-  tab = open_level_line()
+  tab = open_heavy_tail_at_rest()
   (held, engine) = (place(tab, 20), place(tab, 0))
   tab.key_down("c")
   wait(3s)
@@ -50,7 +50,7 @@ test "the keys tow the train either way by any vehicle, without parting it" {
   set_time_limit(120s)
   (key, sign) = each(("z", -1.0), ("c", 1.0))
   vehicle = each(0, 13, 40)
-  tab = open_level_line()
+  tab = open_heavy_tail_at_rest()
   tab.click("Pause")
   tab.type("Chosen wagon", "{vehicle}")
   before = [0, 40].map(n => place(tab, n))
@@ -87,7 +87,7 @@ test "a key holds a wagon on a slope, until it comes up or the hold is interrupt
 }
 
 test "a key goes on dragging when another key comes up" {
-  tab = open_level_line()
+  tab = open_heavy_tail_at_rest()
   tab.type("Wagons", "1")
   tab.key_down("z")
   tab.key_down("c")
@@ -98,7 +98,7 @@ test "a key goes on dragging when another key comes up" {
 }
 
 test "Reset lets go of a wagon, though its key is still down" {
-  tab = open_level_train(wagons: 10)
+  tab = open_coal_train(wagons: 10)
   tab.type("Chosen wagon", "10")
   start = place(tab, 10)
   tab.key_down("c")

@@ -1,10 +1,10 @@
 import test_tabs { css, wait }
-import ./helpers { loads_in_address, open_level_train, open_page, place, settings }
+import ./helpers { loads_in_address, open_coal_train, open_page, settings }
 
 with test_tabs
 
 test "the chosen wagon stays chosen while the train has it, and a scene chooses its own" {
-  tab = open_level_train(wagons: 10)
+  tab = open_coal_train(wagons: 10)
   tab.type("Chosen wagon", "7")
   tab.type("Free play", "5")
   tab.click("Reset")
@@ -19,7 +19,7 @@ test "the chosen wagon stays chosen while the train has it, and a scene chooses 
 }
 
 test "a handbrake, a load and a bend leave a parted train running as it was" {
-  tab = open_level_train(wagons: 10)
+  tab = open_coal_train(wagons: 10)
   tab.type("Chosen wagon", "4")
   tab.click("Uncouple")
   tab.click("Ahead")

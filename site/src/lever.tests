@@ -1,12 +1,12 @@
 import test_tabs { css, wait }
-import ./helpers { open_level_train, set_lever, settings, span, time_on, wedged }
+import ./helpers { open_coal_train, set_lever, settings, span, time_on, wedged }
 
 with test_tabs
 
 test "the lever brakes the engine at once, and only Train goes on to the wagons" {
   (setting, key, last) = each(("Engine", "b", 0), ("Train", "n", 3))
   by_key = each(false, true)
-  tab = open_level_train(wagons: 3)
+  tab = open_coal_train(wagons: 3)
   expect settings(tab) == ["Off", "Off"] and wedged(tab) == []
   if by_key { tab.press(key) } else { set_lever(tab, setting) }
 
@@ -23,7 +23,7 @@ test "the lever brakes the engine at once, and only Train goes on to the wagons"
 }
 
 test "neither the lever nor the throttle changes the other" {
-  tab = open_level_train(wagons: 3)
+  tab = open_coal_train(wagons: 3)
   tab.click("Ahead")
   set_lever(tab, "Train")
   wait(300ms)
@@ -35,7 +35,7 @@ test "neither the lever nor the throttle changes the other" {
 }
 
 test "the air keeps the railway's time under Pause and Slow" {
-  tab = open_level_train()
+  tab = open_coal_train()
   tab.click("Pause")
   start = time_on(tab)
   set_lever(tab, "Train")
@@ -53,7 +53,7 @@ type Restart = reset | length | play | scene | reload | back
 
 test "whatever stands the train back at its start releases the lever and the air" {
   set_time_limit(120s)
-  tab = open_level_train(wagons: 12)
+  tab = open_coal_train(wagons: 12)
   tab.press_in("Height of post 2", "up")
   set_lever(tab, "Train")
   wait(400ms)

@@ -1,9 +1,9 @@
-import ./track { Post }
+import ./track { Bend, bent_by }
 
 const hump = "0.0.0.0.100.200.100.0.0.0.0"
 
 test "any layout reads back the same" (
-  bends: List<(Post, Height)>,
+  bends: List<Bend>,
   loads: Loads,
   play: Play,
   middle: Distance,
@@ -11,9 +11,7 @@ test "any layout reads back the same" (
   braked: List<u8>,
 ) {
   handbrakes = Set.of(braked.map(at => Int(at) % loads.size + 1))
-  var layout = Layout { track: Track.level(), loads, play, middle, is_closed_up, handbrakes }
-  for (post, height) in bends { layout.track.bend(post, height) }
-
+  layout = Layout { track: bent_by(bends), loads, play, middle, is_closed_up, handbrakes }
   expect parse(write(layout)) == layout
 }
 

@@ -1,10 +1,10 @@
 import test_tabs { css }
-import ./helpers { open_level_train }
+import ./helpers { open_coal_train }
 
 with test_tabs
 
 test "a pause outlasts changes to the railway, and ends when the train is set going" {
-  tab = open_level_train(wagons: 10)
+  tab = open_coal_train(wagons: 10)
   tab.click("Pause")
   tab.click(css("[aria-labelledby=throttle] button", text: "Off"))
   tab.press_in("Height of post 2", "up")

@@ -1,14 +1,12 @@
 import test_tabs { BrowserTab, css, role, wait }
-import ./helpers { hanging_train, numbers, open_level_line, open_touch_screen }
+import ./helpers {
+  hanging_train, numbers, open_heavy_tail_at_rest, open_touch_screen, post_height, span,
+}
 
 with test_tabs
 
-fn heights(tab: BrowserTab) -> List<Text> {
-  List.filled_by(5, n => tab.attribute("Height of post {n + 4}", "aria-valuenow") else "")
-}
-
 test "dragging a knob bends the track under the train, and picks up no wagon" {
-  tab = open_level_line()
+  tab = open_heavy_tail_at_rest()
   tab.type("Chosen wagon", "1")
 
   // The middle knob is under wagon 20, and a unit of the picture is 10 mm of height.
@@ -18,46 +16,46 @@ test "dragging a knob bends the track under the train, and picks up no wagon" {
   expect tab.count(css(".band")) == 0 and tab.texts(css("#chosen")) == ["Wagon 1"]
   tab.pointer_up()
   tab.point_at(css("#overview"), 600.0, 74.0)
-  expect heights(tab) == ["300", "450", "800", "450", "300"]
+  expect span(4, 8).map(post => post_height(tab, post)) == [300, 450, 800, 450, 300]
   expect numbers(tab, "#overview [data-vehicle='20']", "transform")[1].is_near(50.0, 0.5)
   expect tab.has_text(role(:status), "your own")
 }
 
 test "a hump that's made with the keys stretches the train, a dip bunches it, and Reset keeps them" {
-  (key, level, state) = each(("up", "500", "stretched"), ("down", "100", "bunched"))
-  tab = open_level_line()
+  (key, level, state) = each(("up", 500, "stretched"), ("down", 100, "bunched"))
+  tab = open_heavy_tail_at_rest()
   for _ in 0..4 { tab.press_in("Height of post 6", key) }
 
   tab.click("Reset")
   wait(100ms)
-  expect heights(tab) == ["300", "300", level, "300", "300"]
+  expect span(4, 8).map(post => post_height(tab, post)) == [300, 300, level, 300, 300]
   expect tab.texts(css("#closeup [data-coupling='21'] .tag")) == [state]
 }
 
 test "a post goes no lower than the table" {
-  tab = open_level_line()
+  tab = open_heavy_tail_at_rest()
   for _ in 0..8 { tab.press_in("Height of post 4", "down") }
 
-  expect heights(tab)[0] == "0"
+  expect post_height(tab, 4) == 0
 }
 
 test "a knob is let go if it loses the focus or its pointer is canceled" {
   is_canceled = each(false, true)
-  tab = open_level_line()
+  tab = open_heavy_tail_at_rest()
   tab.point_at(css("#overview"), 600.0, 118.0)
   tab.pointer_down()
   tab.point_at(css("#overview"), 600.0, 108.0)
-  expect heights(tab)[2] == "400"
+  expect post_height(tab, 6) == 400
   if is_canceled { tab.fire_event("Height of post 6", "pointercancel") } else { tab.focus("Reset") }
   tab.point_at(css("#overview"), 600.0, 103.0)
-  expect heights(tab)[2] == "400"
+  expect post_height(tab, 6) == 400
 }
 
 test "the left and right keys move a post by as little as a pointer can" {
-  (key, level) = each(("left", "290"), ("right", "310"))
-  tab = open_level_line()
+  (key, level) = each(("left", 290), ("right", 310))
+  tab = open_heavy_tail_at_rest()
   tab.press_in("Height of post 6", key)
-  expect heights(tab)[2] == level
+  expect post_height(tab, 6) == level
 }
 
 // Where the middle of an element is, in the units of the whole line. On a phone, 8 px is 9 units.
@@ -89,7 +87,7 @@ test "on a phone, a finger on the knob under those wagons still bends the track"
   (x, y) = middle_of(tab, "[aria-label='Height of post 6'] .face")
   tab.finger_down(css("#overview"), x, y)
   tab.finger_move(css("#overview"), x, y + 22.5)
-  expect heights(tab)[2] == "475" and tab.count(css(".band")) == 0
+  expect post_height(tab, 6) == 475 and tab.count(css(".band")) == 0
 }
 
 // Each has a width and an address. A narrow screen steepens a slope, and brings a knob nearer to
@@ -131,12 +129,12 @@ test "a finger on a knob bends the track, even at the edge that is nearest to th
   for post in [5, 6, 9] {
     knob = "[aria-label='Height of post {post}']"
     for (across, down) in [(-6.0, -6.0), (6.0, -6.0)] {
-      level = numbers(tab, knob, "aria-valuenow")[0]
+      level = F64(post_height(tab, post))
       (x, y) = middle_of(tab, "{knob} .face")
       way = if level < 500.0 { 1.0 } else { -1.0 }
       tab.finger_down(css("#overview"), x + across, y + down)
       tab.finger_move(css("#overview"), x + across, y + down - 20.0 * way)
-      expect numbers(tab, knob, "aria-valuenow")[0].is_near(level + 200.0 * way, 2.0)
+      expect F64(post_height(tab, post)).is_near(level + 200.0 * way, 2.0)
       expect tab.count(css(".band")) == 0
       tab.finger_move(css("#overview"), x + across, y + down)
       tab.finger_up()

@@ -1,5 +1,5 @@
 import ./vehicle { Brake }
-import ./track { Height, Post }
+import ./track { Bend, bent_by }
 
 test "a level rail is as wide as the track is long" {
   rail = Rail(Track.level())
@@ -7,10 +7,8 @@ test "a level rail is as wide as the track is long" {
   expect rail.at_post(10) == Pose { x: 10_000.0, height: 0.0 }
 }
 
-test "the rail rests on every post, and wagons are drawn in order" (bends: List<(Post, Height)>) {
-  var bent = Track.level()
-  for (post, height) in bends { bent.bend(post, height) }
-
+test "the rail rests on every post, and wagons are drawn in order" (bends: List<Bend>) {
+  bent = bent_by(bends)
   rail = Rail(bent)
   for post, height in bent.heights { expect (rail.at_post(post).height - F64(height)).abs() < 1.0 }
 

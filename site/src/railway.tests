@@ -1,4 +1,6 @@
-fn level_railway(loads: Loads, play: Play = 10, middle: Int = 5000) -> Railway {
+import ./track { Bend, bent_by }
+
+fn railway_carrying(loads: Loads, play: Play = 10, middle: Int = 5000) -> Railway {
   Railway(Layout { track: Track.level(), loads, play, middle })
 }
 
@@ -6,7 +8,7 @@ type FewLoads = List<Cargo> where 1 <= it.size <= 5
 
 test "a snatch parts a standing train, and a nudge doesn't" (loads: FewLoads, play: Play, at: u8) {
   number = Int(at) % (loads.size + 1)
-  var nudged = level_railway(loads, play: play)
+  var nudged = railway_carrying(loads, play: play)
   var snatched = copy nudged
   nudged.nudge(number, if at < 128 { :left } else { :right })
   nudged.run(500)
@@ -53,7 +55,7 @@ type Length = Int where 1 <= it <= train.max_wagons
 
 // A few loads are repeated, since a generated list is seldom as long as a real train.
 test "any train is set up whole, and if it's standing, a nudge doesn't part it" (
-  bends: List<(Post, Height)>,
+  bends: List<Bend>,
   pattern: FewLoads,
   length: Length,
   play: Play,
@@ -64,9 +66,7 @@ test "any train is set up whole, and if it's standing, a nudge doesn't part it" 
 ) {
   set_time_limit(120s)
   loads = List.filled_by(length, index => pattern[index % pattern.size])
-  var layout = Layout { track: Track.level(), loads, play, middle, is_closed_up }
-  for (post, height) in bends { layout.track.bend(post, height) }
-
+  layout = Layout { track: bent_by(bends), loads, play, middle, is_closed_up }
   railway = Railway(layout)
   expect railway.train.partings() == []
   if is_standing(railway) {
@@ -75,7 +75,7 @@ test "any train is set up whole, and if it's standing, a nudge doesn't part it" 
 }
 
 test "a train with any brakes is set up whole too, and if it's standing, a nudge doesn't part it" (
-  bends: List<(Post, Height)>,
+  bends: List<Bend>,
   pattern: FewLoads,
   length: Length,
   play: Play,
@@ -88,9 +88,7 @@ test "a train with any brakes is set up whole too, and if it's standing, a nudge
   set_time_limit(120s)
   loads = List.filled_by(length, index => pattern[index % pattern.size])
   handbrakes = Set.of(List.filled_by(braked.1, n => (braked.0 + n) % length + 1))
-  var layout = Layout { track: Track.level(), loads, play, middle, handbrakes }
-  for (post, height) in bends { layout.track.bend(post, height) }
-
+  layout = Layout { track: bent_by(bends), loads, play, middle, handbrakes }
   var railway = Railway(layout)
   expect railway.train.partings() == []
   if is_standing(railway) {
@@ -130,7 +128,7 @@ test "the longest and heaviest train starts without parting" {
 }
 
 test "the engine shuts off at the buffer stop, and can back away from it" {
-  var railway = level_railway([:oil, :oil], middle: each(0, 10_000))
+  var railway = railway_carrying([:oil, :oil], middle: each(0, 10_000))
   is_at_left = railway.layout.middle == 0
   railway.throttle = if is_at_left { :ahead } else { :back }
   railway.run(100)
@@ -144,7 +142,7 @@ test "the engine shuts off at the buffer stop, and can back away from it" {
 }
 
 test "a gentle hand tows the whole train, and a violent one parts it" {
-  var gentle = level_railway(List.filled(10, Cargo.coal))
+  var gentle = railway_carrying(List.filled(10, Cargo.coal))
   var violent = copy gentle
   start = gentle.train.vehicles[0].position
   gentle.run(3000, hand: Hand { vehicle: 10, effort: 80 })
@@ -163,7 +161,7 @@ test "a new train lies quietly on a hill" {
 }
 
 test "a load is still there when the train is set up again" {
-  var railway = level_railway([:oil, :oil])
+  var railway = railway_carrying([:oil, :oil])
   railway.load(2, :timber)
   for built in [railway, Railway(railway.layout)] {
     expect built.train.vehicles.map(it => it.body) == [:engine, :wagon(:oil), :wagon(:timber)]
@@ -171,7 +169,7 @@ test "a load is still there when the train is set up again" {
 }
 
 test "a snatch in the middle of a coal train keeps its momentum, though the wagons hit each other" {
-  var railway = level_railway(List.filled(40, Cargo.coal), play: 16)
+  var railway = railway_carrying(List.filled(40, Cargo.coal), play: 16)
   railway.snatch(20)
   railway.run(150)
 

@@ -1,10 +1,10 @@
 import test_tabs { BrowserTab, css, wait }
-import ./helpers { numbers, open_level_line, open_page, open_touch_screen }
+import ./helpers { open_heavy_tail_at_rest, open_page, open_touch_screen, post_height, span }
 
 with test_tabs
 
 test "a copied link opens the same track and train" {
-  tab = open_level_line()
+  tab = open_heavy_tail_at_rest()
   tab.type("Wagons", "2")
   tab.type("Free play", "7")
   tab.click("Wagon 2: empty")
@@ -17,7 +17,7 @@ test "a copied link opens the same track and train" {
   friend = open_page(address: "/?{query else ""}")
   expect friend.texts(css(".sliders b")) == ["2", "7 mm"]
   expect friend.is_visible("Wagon 1: empty") and friend.is_visible("Wagon 2: coal, handbrake set")
-  expect friend.attribute("Height of post 2", "aria-valuenow") == "350"
+  expect post_height(friend, 2) == 350
 }
 
 test "a damaged link says so, and opens the first scene" {
@@ -27,7 +27,7 @@ test "a damaged link says so, and opens the first scene" {
 }
 
 test "the player's own railway is still there after a reload, or a look at a scene" {
-  tab = open_level_line()
+  tab = open_heavy_tail_at_rest()
   tab.type("Wagons", "2")
   tab.press_in("Height of post 2", "up")
   if each(true, false) {
@@ -38,13 +38,12 @@ test "the player's own railway is still there after a reload, or a look at a sce
   }
 
   expect tab.texts(css(".sliders b")) == ["2", "10 mm"]
-  expect tab.attribute("Height of post 2", "aria-valuenow") == "350"
+  expect post_height(tab, 2) == 350
 }
 
 // All that the page shows of the track, the loads, the handbrakes, the free play and the scene.
 fn on_show(tab: BrowserTab) -> List<Text> {
-  heights =
-    List.filled_by(11, n => tab.attribute("Height of post {n + 1}", "aria-valuenow") else "")
+  heights = span(1, 11).map(post => "{post_height(tab, post)}")
   loads = List.filled_by(
     tab.count(css(".tiles button")),
     n => tab.name_of(css(".tiles :nth-child({n + 1})")),
@@ -83,7 +82,7 @@ test "every kind of change outlasts a reload, and Back and Forward undo and redo
 }
 
 test "one Back undoes a whole drag, and brings back the posts that it moved" {
-  tab = open_level_line()
+  tab = open_heavy_tail_at_rest()
   tab.press_in("Height of post 5", "down")
   before = on_show(tab)
   tab.point_at(css("#overview"), 600.0, 118.0)
@@ -97,17 +96,13 @@ test "one Back undoes a whole drag, and brings back the posts that it moved" {
 }
 
 test "keeping a change in the address doesn't set the train up again" {
-  tab = open_level_line()
+  tab = open_heavy_tail_at_rest()
   tab.click("Snatch")
   wait(200ms)
   tab.click("Load all")
   tab.press_in("Height of post 2", "up")
   wait(200ms)
   expect tab.texts(css("#hardest b")) == ["too hard"] and tab.is_focused("Height of post 2")
-}
-
-fn height_of(tab: BrowserTab, knob: Int) -> F64 {
-  numbers(tab, "[aria-label='Height of post {knob}']", "aria-valuenow")[0]
 }
 
 // Where a knob is across the whole line, on a screen 820 px wide. At 300 mm they're all 121
@@ -138,7 +133,7 @@ test "two fingers that slide two knobs by turns don't flood Back" {
   }
 
   for knob in [3, 9] { tab.finger_up(finger: knob) }
-  expect [3, 9].all(knob => height_of(tab, knob).is_near(700.0, 10.0))
+  expect [3, 9].all(knob => 690 <= post_height(tab, knob) <= 710)
 
   tab.back()
   if on_show(tab) != opened { tab.back() }
@@ -200,7 +195,7 @@ test "a drag is one step of Back, whatever another finger does meanwhile" {
   }
 
   slide(tab, 1, dragged, 5)
-  if dragged is :knob(number) { expect height_of(tab, number).is_near(700.0, 10.0) }
+  if dragged is :knob(number) { expect 690 <= post_height(tab, number) <= 710 }
   tab.finger_up()
   after = on_show(tab)
   expect after != before
@@ -242,7 +237,7 @@ test "a drag that goes on after Back or a new scene doesn't overwrite the railwa
 
   slide(tab, 1, :knob(3), 2)
   tab.finger_up()
-  expect height_of(tab, 3).is_near(460.0, 10.0)
+  expect 450 <= post_height(tab, 3) <= 470
   tab.back()
   expect on_show(tab) == before
 }

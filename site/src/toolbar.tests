@@ -1,11 +1,11 @@
 import test_tabs { BrowserTab, css, role, wait }
-import ./helpers { numbers, open_level_line, place }
+import ./helpers { numbers, open_heavy_tail_at_rest, place }
 
 with test_tabs
 
 test "a nudge moves the chosen wagon the way that it says, and not yet the far end" {
   (button, sign) = each(("Nudge left", -1.0), ("Nudge right", 1.0))
-  tab = open_level_line()
+  tab = open_heavy_tail_at_rest()
   tab.type("Chosen wagon", "5")
   expect tab.texts(css("#chosen")) == ["Wagon 5"]
   (fifth, last) = (place(tab, 5), place(tab, 40))
@@ -19,7 +19,7 @@ test "a nudge moves the chosen wagon the way that it says, and not yet the far e
 test "a snatch parts the train where the page says, and Reset mends it" {
   (chosen, coupling, words) =
     each(("0", 1, "behind the engine"), ("40", 40, "between wagons 39 and 40"))
-  tab = open_level_line()
+  tab = open_heavy_tail_at_rest()
   start = place(tab, 0)
   tab.type("Chosen wagon", chosen)
   tab.click("Snatch")
@@ -46,7 +46,7 @@ fn pace(tab: BrowserTab) -> F64 {
 }
 
 test "time can be slowed and paused, and a nudge starts it again" {
-  tab = open_level_line()
+  tab = open_heavy_tail_at_rest()
   tab.click("Slow")
   expect pace(tab).is_near(200.0, 1.0)
   tab.click("Pause")
@@ -58,7 +58,7 @@ test "time can be slowed and paused, and a nudge starts it again" {
 
 test "the engine goes ahead to the left, and backs to the right" {
   (button, sign) = each(("Ahead", -1.0), ("Back", 1.0))
-  tab = open_level_line()
+  tab = open_heavy_tail_at_rest()
   start = place(tab, 0)
   tab.click(button)
   wait(1s)
@@ -69,7 +69,7 @@ test "the engine goes ahead to the left, and backs to the right" {
 }
 
 test "each scene brings its own train and caption, whatever was chosen before" {
-  tab = open_level_line()
+  tab = open_heavy_tail_at_rest()
   for (title, wagons, words) in [
     ("Starting freight", 60, "one at a time"),
     ("Run-in", 24, "slack runs in"),
@@ -84,7 +84,7 @@ test "each scene brings its own train and caption, whatever was chosen before" {
 }
 
 test "the caption counts the places where the train has parted" {
-  tab = open_level_line()
+  tab = open_heavy_tail_at_rest()
   for end in ["0", "40"] {
     tab.type("Chosen wagon", end)
     tab.click("Snatch")

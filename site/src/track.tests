@@ -1,3 +1,13 @@
+// A generated test gets any track from a list of these.
+pub type Bend = (Post, Height)
+
+pub fn bent_by(bends: [Bend]) -> Track {
+  var bent = Track.level()
+  for (post, height) in bends { bent.bend(post, height) }
+
+  bent
+}
+
 test "a post that's raised a little leaves the others alone" {
   var track = Track.level()
   track.bend(4, 350)
@@ -23,10 +33,8 @@ test "a long climb has no steps in it" {
   for along in 1000..=9000 by 125 { expect track.grade(along) == 100_000 }
 }
 
-test "the grades add up to each post's height" (bends: List<(Post, Height)>) {
-  var track = Track.level()
-  for (post, height) in bends { track.bend(post, height) }
-
+test "the grades add up to each post's height" (bends: List<Bend>) {
+  track = bent_by(bends)
   var climbed = 0
   for post in 1..post_count {
     for along in (post - 1) * span + 5..post * span by 10 {

@@ -1,5 +1,4 @@
 import ./coupling { State, newton }
-import ./track { Height, Post }
 
 fn train_of(count: Int, cargo: Cargo = :oil, play: Play = 10) -> Train {
   Train(List.filled(count, cargo), play, 5000)

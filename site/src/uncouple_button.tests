@@ -1,6 +1,6 @@
 import test_tabs { BrowserTab, becomes_true, css, wait }
 import ./helpers {
-  hanging_train, leaning_train, numbers, open_level_train, open_page, place, set_lever, settings,
+  hanging_train, leaning_train, numbers, open_coal_train, open_page, place, set_lever, settings,
   span, time_on, wedged,
 }
 
@@ -75,7 +75,7 @@ test "two cuts leave the engine to run alone, and Reset or a reload makes the tr
 
 test "a stalled engine leaves 25 wagons and comes back for them, with a figure all the while" {
   set_time_limit(120s)
-  tab = open_level_train()
+  tab = open_coal_train()
   set_lever(tab, "Train")
   wait(2s)
   tab.click("Ahead")
@@ -128,7 +128,7 @@ test "a train that has stopped bunched says that it's uncoupled, and parts as th
 }
 
 test "a key that was already pushing the wagon doesn't couple it up again" {
-  tab = open_level_train(wagons: 4)
+  tab = open_coal_train(wagons: 4)
   tab.key_down("z")
   wait(200ms)
   tab.click("Pause")
@@ -140,7 +140,7 @@ test "a key that was already pushing the wagon doesn't couple it up again" {
 
 test "a key couples wagons up while the engine is backing far away" {
   set_time_limit(120s)
-  tab = open_level_train(wagons: 10)
+  tab = open_coal_train(wagons: 10)
   uncouple(tab, 1)
   tab.click("Ahead")
   wait(8s)
@@ -173,7 +173,7 @@ test "the caption tells of a parting and of couplings that are still bunched" {
 type Restart = length | play | scene | back
 
 test "whatever else stands the train back at its start makes it whole too" {
-  tab = open_level_train(wagons: 4)
+  tab = open_coal_train(wagons: 4)
   tab.click("Handbrake")
   tab.click("Uncouple")
   expect parted_tally(tab) == "1 parted" and tab.is_visible("Wagon 3: coal, handbrake set")

@@ -1,6 +1,6 @@
 // Whole railways that are uncoupled by hand.
 import ./coupling { millimeter, newton }
-import ./helpers { braked, hanging_train, leaning_train, level_train, railway_at, span }
+import ./helpers { braked, coal_railway, hanging_train, leaning_train, railway_at, span }
 import ./railway { Hand, Layout, Railway, Throttle }
 
 // How many millimeters a vehicle has gone ahead, which is to the left.
@@ -35,7 +35,7 @@ test "uncoupling breaks the air pipe from there back" {
 }
 
 test "a stalled engine draws five wagons away, and backs to couple up again" {
-  var railway = level_train()
+  var railway = coal_railway()
   railway.lever = :train
   railway.run(2000)
   railway.throttle = :ahead
@@ -58,7 +58,7 @@ test "a stalled engine draws five wagons away, and backs to couple up again" {
 }
 
 test "a standing train stays parted where it's slack, and the engine leaves the rest behind" {
-  layout = level_train(wagons: 8, play: each(0, 14)).layout
+  layout = coal_railway(wagons: 8, play: each(0, 14)).layout
   start = Railway(Layout { ..layout, is_closed_up: each(false, true) })
   wagon = each(1, 4, 8)
   var railway = copy start
@@ -93,7 +93,7 @@ type Moment = running | coasting | braking | stopped | backing
 test "no rattle undoes an uncoupling, so the engine can draw the front away" {
   set_time_limit(120s)
   (moment, play) = (each(Moment.all), each(0, 4, 14))
-  var whole = level_train(wagons: 16, middle: 6000, play: play)
+  var whole = coal_railway(wagons: 16, middle: 6000, play: play)
   whole.throttle = if moment == :backing { :back } else { :ahead }
   whole.run(4000)
   if moment is :coasting | :braking | :stopped { whole.throttle = :off }
@@ -120,7 +120,7 @@ test "no rattle undoes an uncoupling, so the engine can draw the front away" {
 }
 
 test "every coupling of the longest train can be undone at once" {
-  var railway = level_train(wagons: 60)
+  var railway = coal_railway(wagons: 60)
   for wagon in 1..=60 { railway.uncouple(wagon) }
 
   railway.run(50)
@@ -129,7 +129,7 @@ test "every coupling of the longest train can be undone at once" {
 }
 
 test "uncoupling a torn coupling doesn't hide the tear, and a coupling that's made again can tear" {
-  var railway = level_train(wagons: 3)
+  var railway = coal_railway(wagons: 3)
   railway.uncouple(1)
   railway.nudge(0, :left)
   railway.run(500)
@@ -146,7 +146,7 @@ test "uncoupling a torn coupling doesn't hide the tear, and a coupling that's ma
 
 test "a push from the engine or a hand couples up parts that were never drawn apart" {
   hand: Hand? = each(none, Hand { vehicle: 2, effort: 100 }, Hand { vehicle: 3, effort: -100 })
-  var railway = level_train(wagons: 6, play: each(0, 14))
+  var railway = coal_railway(wagons: 6, play: each(0, 14))
   railway.uncouple(3)
   railway.run(each(0, 1000))
   if hand is none { railway.throttle = :back }
@@ -158,14 +158,14 @@ test "a push from the engine or a hand couples up parts that were never drawn ap
 
 test "a hand that draws either part away doesn't couple them up" {
   hand = each(Hand { vehicle: 2, effort: -200 }, Hand { vehicle: 3, effort: 200 })
-  var railway = level_train(wagons: 6, play: each(0, 14))
+  var railway = coal_railway(wagons: 6, play: each(0, 14))
   railway.uncouple(3)
   railway.run(3000, hand: hand)
   expect is_drawn_apart(railway, 3)
 }
 
 test "a push that was going on at the uncoupling doesn't undo it, but the next one does" {
-  var railway = level_train(wagons: 6, middle: 3000)
+  var railway = coal_railway(wagons: 6, middle: 3000)
   railway.throttle = :back
   railway.run(2000)
   railway.uncouple(3)
@@ -193,7 +193,7 @@ test "an engine that's backing far away doesn't couple up wagons that lean on ea
 
 // The engine stands about 2 m ahead of its ten wagons.
 fn engine_far_ahead() -> Railway {
-  var railway = level_train(wagons: 10)
+  var railway = coal_railway(wagons: 10)
   railway.uncouple(1)
   railway.throttle = :ahead
   railway.run(8000)
@@ -233,7 +233,7 @@ test "an engine's push is new when it arrives, so it couples up the whole train"
 }
 
 test "a push goes on through wagons that are uncoupled and haven't drawn clear" {
-  var railway = level_train(wagons: 10, middle: 4000)
+  var railway = coal_railway(wagons: 10, middle: 4000)
   railway.throttle = :back
   railway.run(2000)
   railway.uncouple(6)

@@ -1,6 +1,6 @@
 import random
 import test_tabs { BrowserTab, css, wait }
-import ./helpers { open_level_line, open_touch_screen, place, tile }
+import ./helpers { open_heavy_tail_at_rest, open_touch_screen, place, post_height, tile }
 
 with test_tabs
 
@@ -9,7 +9,7 @@ fn drawn_loads(tab: BrowserTab, picture: Str, wagons: [Int]) -> List<Text> {
 }
 
 test "a train can be cut to one wagon, and made up to sixty with the load that's picked" {
-  tab = open_level_line()
+  tab = open_heavy_tail_at_rest()
   tab.type("Wagons", "1")
   wait(200ms)
   expect tab.count(css("#overview .vehicle")) == 2 and tab.texts(css("#chosen")) == ["Wagon 1"]
@@ -23,7 +23,7 @@ test "a train can be cut to one wagon, and made up to sixty with the load that's
 }
 
 test "a click loads one wagon, and Load all loads the rest" {
-  tab = open_level_line()
+  tab = open_heavy_tail_at_rest()
   tab.click("Timber 120 g")
   tab.click("Wagon 20: empty")
   expect drawn_loads(tab, "#closeup", [19, 20, 21]) == ["empty", "timber", "coal"]
@@ -32,7 +32,7 @@ test "a click loads one wagon, and Load all loads the rest" {
 }
 
 test "a sweep loads every wagon that it passes, and ends when the button comes up" {
-  tab = open_level_line()
+  tab = open_heavy_tail_at_rest()
   tab.hover("Wagon 9: empty")
   tab.pointer_down()
   tab.point_at("Wagon 5: empty", 5.0, 5.0)
@@ -44,7 +44,7 @@ test "a sweep loads every wagon that it passes, and ends when the button comes u
 
 test "a bump reaches the tail sooner with no free play" {
   (setting, has_arrived) = each(("0", true), ("16", false))
-  tab = open_level_line()
+  tab = open_heavy_tail_at_rest()
   tab.type("Free play", setting)
   tab.type("Chosen wagon", "0")
   tail = place(tab, 40)
@@ -54,7 +54,7 @@ test "a bump reaches the tail sooner with no free play" {
 }
 
 test "a sweep ends when the pointer leaves the tiles" {
-  tab = open_level_line()
+  tab = open_heavy_tail_at_rest()
   tab.hover("Wagon 9: empty")
   tab.pointer_down()
   tab.point_at("Load all", 5.0, 5.0)
@@ -64,17 +64,17 @@ test "a sweep ends when the pointer leaves the tiles" {
 }
 
 test "changing the length keeps the free play and the track, and changing the play keeps the loads" {
-  tab = open_level_line()
+  tab = open_heavy_tail_at_rest()
   tab.press_in("Height of post 2", "up")
   tab.type("Free play", "3")
   tab.type("Wagons", "21")
   expect tab.texts(css(".sliders b")) == ["21", "3 mm"]
   expect drawn_loads(tab, "#overview", [20, 21]) == ["empty", "coal"]
-  expect tab.attribute("Height of post 2", "aria-valuenow") == "350"
+  expect post_height(tab, 2) == 350
 }
 
 test "sliding the length down and up again doesn't change the loads" {
-  tab = open_level_line()
+  tab = open_heavy_tail_at_rest()
   tab.type("Wagons", "10")
   tab.type("Wagons", "40")
   expect drawn_loads(tab, "#overview", [10, 11, 20, 21]) == ["empty", "empty", "empty", "coal"]
@@ -83,7 +83,7 @@ test "sliding the length down and up again doesn't change the loads" {
 test "a wagon's load changes only when it's loaded, whatever the sliders do" {
   set_time_limit(120s)
   lengths = [each(1, 25, 50), each(1, 10, 45), each(2, 60)]
-  tab = open_level_line()
+  tab = open_heavy_tail_at_rest()
   var known = List.filled_by(40, index => if index < 20 { Cargo.empty } else { Cargo.coal })
   for turn, length in lengths {
     cargo = [Cargo.timber, Cargo.empty, Cargo.oil][turn]
@@ -101,7 +101,7 @@ test "a wagon's load changes only when it's loaded, whatever the sliders do" {
 }
 
 test "wagons that were cut off don't follow the player into another scene" {
-  tab = open_level_line()
+  tab = open_heavy_tail_at_rest()
   tab.type("Wagons", "1")
   tab.click("Run-in")
   tab.click("Oil 160 g")
@@ -163,7 +163,7 @@ test "no scroll or zoom by fingers changes a load" {
 
 test "scrolling the tiles under a mouse changes no load, even if its button is down" {
   set_time_limit(120s)
-  tab = open_level_line()
+  tab = open_heavy_tail_at_rest()
   tab.resize(390, 800)
   address = tab.address()
   tab.hover(tile(3))
