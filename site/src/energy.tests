@@ -83,21 +83,9 @@ fn coast(take train: Train, on: Track, milliseconds: Int, pattern: [Brake] = [:o
 
 type Knock = Int where -2_000_000 <= it <= 2_000_000
 
-test "a train gains no energy, wherever it's knocked on any track" (
-  bends: List<Bend>,
-  loads: Loads,
-  play: Play,
-  middle: Distance,
-  at: u8,
-  speed: Knock,
-) {
-  set_time_limit(120s)
-  var train = Train(loads, play, middle)
-  train.knock(Int(at) % train.vehicles.size, speed)
-  _ = coast(train, bent_by(bends), 8000)
-}
+type Treatment = free | braked | uncoupled
 
-test "a braked train gains no energy either" (
+test "a free, braked or uncoupled train gains no energy, wherever it's knocked on any track" (
   bends: List<Bend>,
   loads: Loads,
   play: Play,
@@ -105,28 +93,20 @@ test "a braked train gains no energy either" (
   at: u8,
   speed: Knock,
   pattern: [Brake; 5],
-) {
-  set_time_limit(120s)
-  var train = Train(loads, play, middle)
-  train.knock(Int(at) % train.vehicles.size, speed)
-  _ = coast(train, bent_by(bends), 8000, pattern: pattern)
-}
-
-test "nor does one that's uncoupled, though its parts run into each other" (
-  bends: List<Bend>,
-  loads: Loads,
-  play: Play,
-  middle: Distance,
-  at: u8,
-  speed: Knock,
   cuts: [u8; 3],
 ) {
   set_time_limit(120s)
-  var train = Train(loads, play, middle)
+  var train = Train(loads, play, middle), brakes: List<Brake> = [:off]
   train.knock(Int(at) % train.vehicles.size, speed)
-  for cut in cuts { train.uncouple(Int(cut) % loads.size + 1) }
+  match each(Treatment.all) {
+    :free => {}
+    :braked => brakes = pattern
+    :uncoupled => {
+      for cut in cuts { train.uncouple(Int(cut) % loads.size + 1) }
+    }
+  }
 
-  _ = coast(train, bent_by(bends), 8000)
+  _ = coast(train, bent_by(bends), 8000, pattern: brakes)
 }
 
 test "sixty wagons gain no energy as they run off the highest hump into a buffer stop" {

@@ -32,8 +32,8 @@ fn is_standing(railway: Railway) -> Bool {
   railway.train.vehicles.all(it => it.speed.abs() < 10_000)
 }
 
-// The wagons that hang down each side already pull with over a newton. A search of other tracks,
-// loads and free play found no standing train that a nudge pulls harder than 5.27 N.
+// The wagons that hang down each side already pull with over a newton. In a search of about
+// 13,000 other layouts, the hardest that a nudge pulled a standing train was 5.37 N.
 test "no nudge parts sixty coal wagons over the highest hump, though it comes near" {
   set_time_limit(120s)
   hump = Track.through([0, 0, 0, 350, 650, 1000, 650, 350, 0, 0, 0])
@@ -54,48 +54,35 @@ test "no nudge parts sixty coal wagons over the highest hump, though it comes ne
 type Length = Int where 1 <= it <= train.max_wagons
 
 // A few loads are repeated, since a generated list is seldom as long as a real train.
-test "any train is set up whole, and if it's standing, a nudge doesn't part it" (
+test "any train, braked or not, is set up whole, and if it's standing, a nudge doesn't part it" (
   bends: List<Bend>,
   pattern: FewLoads,
   length: Length,
   play: Play,
   middle: Distance,
   is_closed_up: Bool,
-  at: u8,
-  direction: Direction,
-) {
-  set_time_limit(120s)
-  loads = List.filled_by(length, index => pattern[index % pattern.size])
-  layout = Layout { track: bent_by(bends), loads, play, middle, is_closed_up }
-  railway = Railway(layout)
-  expect railway.train.partings() == []
-  if is_standing(railway) {
-    _ = pull_of_nudge(railway, Int(at) % (length + 1), direction)
-  }
-}
-
-test "a train with any brakes is set up whole too, and if it's standing, a nudge doesn't part it" (
-  bends: List<Bend>,
-  pattern: FewLoads,
-  length: Length,
-  play: Play,
-  middle: Distance,
   braked: (u8, u8),
   lever: Lever,
   at: u8,
   direction: Direction,
 ) {
   set_time_limit(120s)
+  has_brakes = each(false, true)
   loads = List.filled_by(length, index => pattern[index % pattern.size])
-  handbrakes = Set.of(List.filled_by(braked.1, n => (braked.0 + n) % length + 1))
-  layout = Layout { track: bent_by(bends), loads, play, middle, handbrakes }
+  var layout = Layout { track: bent_by(bends), loads, play, middle, is_closed_up }
+  if has_brakes {
+    layout.handbrakes = Set.of(List.filled_by(braked.1, n => (braked.0 + n) % length + 1))
+  }
+
   var railway = Railway(layout)
   expect railway.train.partings() == []
-  if is_standing(railway) {
+  if not is_standing(railway) { return }
+  if has_brakes {
     railway.lever = lever
     railway.run(50 * length)
-    _ = pull_of_nudge(railway, Int(at) % (length + 1), direction)
   }
+
+  _ = pull_of_nudge(railway, Int(at) % (length + 1), direction)
 }
 
 // The coal that hangs down the hill pulls with 1.5 N, and the stalled engine adds 2 N to that.
