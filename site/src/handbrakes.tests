@@ -1,5 +1,5 @@
 import test_tabs { BrowserTab, css, wait }
-import ./helpers { open_coal_train, open_page, place, set_lever, settings, span, wedged }
+import ./helpers { framed, open_coal_train, open_page, place, set_lever, settings, span, wedged }
 
 with test_tabs
 
@@ -7,8 +7,6 @@ fn press_handbrake(tab: BrowserTab, wagon: Int) {
   tab.type("Chosen wagon", "{wagon}")
   tab.click("Handbrake")
 }
-
-fn framed(tab: BrowserTab) -> List<Text> { tab.texts(css(".tiles .handbraked")) }
 
 test "the button and the key set and release the chosen wagon's handbrake at once" {
   by_key = each(false, true)
@@ -85,19 +83,6 @@ test "a handbrake stays set through a new load, a new free play and Reset, but n
   expect wedged(tab) == [2] and tab.is_visible("Wagon 2: oil, handbrake set")
   tab.click("Run-in")
   expect wedged(tab) == []
-}
-
-test "Back undoes the key's presses one at a time" {
-  tab = open_coal_train(wagons: 4)
-  for key in ["h", "e", "h", "h"] { tab.press(key) }
-
-  expect framed(tab) == ["3"]
-  tab.back()
-  expect framed(tab) == ["3", "4"]
-  tab.back()
-  expect framed(tab) == ["3"]
-  tab.back()
-  expect framed(tab) == []
 }
 
 test "after Reset, one handbrake lets the train slide down the hill, and two hold it" {

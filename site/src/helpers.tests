@@ -68,6 +68,9 @@ pub fn post_height(tab: BrowserTab, post: Int) -> Int {
 
 pub fn tile(number: Int) -> Text { css(".tiles :nth-child({number})") }
 
+// The numbers on the tiles that show a set handbrake.
+pub fn framed(tab: BrowserTab) -> List<Text> { tab.texts(css(".tiles .handbraked")) }
+
 pub fn loads_in_address(tab: BrowserTab) -> Text { tab.address().split('-').list()[1] }
 
 // The vehicles that the whole line marks as braked.

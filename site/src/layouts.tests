@@ -1,5 +1,5 @@
 import test_tabs { css, wait }
-import ./helpers { loads_in_address, open_coal_train, open_page, settings }
+import ./helpers { loads_in_address, open_coal_train, open_heavy_tail_at_rest, open_page, settings }
 
 with test_tabs
 
@@ -52,4 +52,14 @@ test "an address with an unknown scene opens the first, and says nothing of it" 
   // A railway that can't be read does get a message there.
   tab.visit("/?railway=nonsense")
   expect tab.count(css(".toast")) == 1
+}
+
+test "keeping a change in the address doesn't set the train up again" {
+  tab = open_heavy_tail_at_rest()
+  tab.click("Snatch")
+  wait(200ms)
+  tab.click("Load all")
+  tab.press_in("Height of post 2", "up")
+  wait(200ms)
+  expect tab.texts(css("#hardest b")) == ["too hard"] and tab.is_focused("Height of post 2")
 }

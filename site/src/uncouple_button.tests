@@ -1,8 +1,5 @@
 import test_tabs { BrowserTab, becomes_true, css, wait }
-import ./helpers {
-  hanging_train, leaning_train, numbers, open_coal_train, open_page, place, set_lever, settings,
-  span, time_on, wedged,
-}
+import ./helpers { hanging_train, leaning_train, numbers, open_coal_train, open_page, place, set_lever, settings, span, time_on, wedged }
 
 with test_tabs
 
