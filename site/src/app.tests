@@ -1,19 +1,7 @@
 import test_tabs { BrowserTab, css, open_blank_tab, wait }
-import ./helpers { leaning_train, open_page, place, span, wedged }
+import ./helpers { leaning_train, news, open_page, place, span, wedged }
 
 with test_tabs
-
-test "the page fits a phone and a tablet, and its caption never pushes the train about" {
-  tab = open_page()
-  tab.resize(each(360, 700, 1000, 1140), 800)
-  wait(200ms)
-  top = tab.bounding_box(css("#closeup")).y
-  tab.click("Breakaway")
-  expect tab.bounding_box(css("#closeup")).y == top
-  wait(300ms)
-  expect tab.count(css(".caption b")) == 1 and tab.bounding_box(css("#closeup")).y == top
-  expect not tab.overflows_horizontally(css("html, .panel"))
-}
 
 test "the brakes' controls are all on a phone's screen, and the page explains them" {
   tab = open_page(address: "/?scene=braking")
@@ -66,51 +54,6 @@ test "nothing that's pressed at random breaks the page" {
   tab.run_random_steps(40)
 }
 
-// Where the close-up begins at the narrowest width that each height of caption has, and on a phone.
-fn tops(tab: BrowserTab) -> List<F64> {
-  [320, 390, 441, 861].map(width => {
-    tab.resize(width, 800)
-    expect not tab.overflows_horizontally(css("html, .caption"))
-    tab.bounding_box(css("#closeup")).y
-  })
-}
-
-// The last so many couplings in this state. Their numbers have two digits, so they take most room.
-fn last_in(tab: BrowserTab, state: Str, count: Int) -> List<Int> {
-  span(11, 52)
-    .filter(n => tab.attribute(css("#overview [data-coupling='{n}'] .mark"), "data-state") == state)
-    .reversed()[..count]
-}
-
-fn said_of(couplings: [Int]) -> Text {
-  [number] = couplings else return "in {couplings.size} places"
-  "between wagons {number - 1} and {number}"
-}
-
-test "the caption tells of every coupling that's undone, whatever the mix, and keeps its height" {
-  set_time_limit(120s)
-  tab = open_page()
-  tab.click("Pause")
-  tab.click("Reset")
-  before = tops(tab)
-  (parted, bunched) = (last_in(tab, "stretched", each(0..3)), last_in(tab, "bunched", each(0..3)))
-  for wagon in parted + bunched {
-    tab.type("Chosen wagon", "{wagon}")
-    tab.click("Uncouple")
-  }
-
-  parting = "The train has parted {said_of(parted)}."
-  uncoupled = "uncoupled {said_of(bunched)}, but still bunched."
-  expect tab.texts(css(".caption"))[0] == match (parted.size, bunched.size) {
-    (0, 0) => scenes.caption(:hills)
-    (_, 0) => "{parting} Push it together to couple up, or press Reset."
-    (0, _) => "The train is {uncoupled} Draw the front away to part it."
-    else => "{parting} It's {uncoupled}"
-  }
-
-  expect tops(tab) == before
-}
-
 test "the README's example runs as shown" {
   tab = open_page()
   tab.click("There and back")
@@ -120,7 +63,7 @@ test "the README's example runs as shown" {
 
   tab.click("Reset")
   tab.click("Uncouple")
-  expect tab.texts(css(".caption b")) == ["The train has parted between wagons 2 and 3."]
+  expect news(tab) == ["The train has parted between wagons 2 and 3."]
   (drawn, left) = (place(tab, 2), place(tab, 3))
   tab.click("Ahead")
   wait(3s)

@@ -57,6 +57,16 @@ pub fn set_lever(tab: BrowserTab, setting: Str) {
   tab.click(css("[aria-labelledby=brake] button", text: setting))
 }
 
+pub fn uncouple(tab: BrowserTab, wagon: Int) {
+  tab.type("Chosen wagon", "{wagon}")
+  tab.click("Uncouple")
+}
+
+// What the caption says of the couplings that are undone.
+pub fn news(tab: BrowserTab) -> List<Text> { tab.texts(css(".caption b")) }
+
+pub fn parted_tally(tab: BrowserTab) -> Text { tab.texts(css(".tally li"))[3] }
+
 // Where the throttle is, and then the brake lever.
 pub fn settings(tab: BrowserTab) -> List<Text> { tab.texts(css(".segmented [aria-pressed=true]")) }
 

@@ -1,5 +1,5 @@
 import test_tabs { css, wait }
-import ./helpers { loads_in_address, open_coal_train, open_heavy_tail_at_rest, open_page, settings }
+import ./helpers { loads_in_address, news, open_coal_train, open_heavy_tail_at_rest, open_page, settings }
 
 with test_tabs
 
@@ -29,7 +29,7 @@ test "a handbrake, a load and a bend leave a parted train running as it was" {
   tab.click("Load all")
   tab.press_in("Height of post 2", "up")
   wait(500ms)
-  expect tab.texts(css(".caption b")) == ["The train has parted between wagons 3 and 4."]
+  expect news(tab) == ["The train has parted between wagons 3 and 4."]
   expect settings(tab) == ["Ahead", "Off"]
   expect tab.address() == "/?railway=0.50.0.0.0.0.0.0.0.0.0-oooOoooooo-14-7500-even"
 }

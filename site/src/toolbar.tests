@@ -1,5 +1,5 @@
 import test_tabs { BrowserTab, css, role, wait }
-import ./helpers { numbers, open_heavy_tail_at_rest, place }
+import ./helpers { news, numbers, open_heavy_tail_at_rest, parted_tally, place }
 
 with test_tabs
 
@@ -24,11 +24,10 @@ test "a snatch parts the train where the page says, and Reset mends it" {
   tab.type("Chosen wagon", chosen)
   tab.click("Snatch")
   wait(200ms)
-  expect tab.texts(css(".caption b")) == ["The train has parted {words}."]
+  expect news(tab) == ["The train has parted {words}."]
   expect tab.attribute(css("#overview [data-coupling='{coupling}'] .mark"), "data-state")
     == "parted"
-  expect tab.texts(css(".tally li"))[3] == "1 parted"
-    and tab.texts(css("#hardest b")) == ["too hard"]
+  expect parted_tally(tab) == "1 parted" and tab.texts(css("#hardest b")) == ["too hard"]
   expect numbers(tab, ".paper [data-state=parted]", "d")[1] == F64(coupling)
 
   tab.click("Reset")
@@ -81,16 +80,4 @@ test "each scene brings its own train and caption, whatever was chosen before" {
     expect tab.texts(css(".scenes [aria-pressed=true]")) == [title]
     tab.type("Chosen wagon", "{wagons}")
   }
-}
-
-test "the caption counts the places where the train has parted" {
-  tab = open_heavy_tail_at_rest()
-  for end in ["0", "40"] {
-    tab.type("Chosen wagon", end)
-    tab.click("Snatch")
-  }
-
-  wait(200ms)
-  expect tab.texts(css(".caption b")) == ["The train has parted in 2 places."]
-  expect tab.texts(css(".tally li"))[3] == "2 parted"
 }

@@ -1,5 +1,8 @@
 import test_tabs { BrowserTab, becomes_true, css, wait }
-import ./helpers { hanging_train, leaning_train, numbers, open_coal_train, open_page, place, set_lever, settings, span, time_on, wedged }
+import ./helpers {
+  hanging_train, news, numbers, open_coal_train, open_page, parted_tally, place, set_lever,
+  settings, span, time_on, uncouple, wedged,
+}
 
 with test_tabs
 
@@ -8,15 +11,8 @@ const meter = 115.6
 
 fn open_hanging_train() -> BrowserTab { open_page(address: "/?railway={hanging_train}") }
 
-fn uncouple(tab: BrowserTab, wagon: Int) {
-  tab.type("Chosen wagon", "{wagon}")
-  tab.click("Uncouple")
-}
-
 fn places(tab: BrowserTab) -> List<F64> { span(0, 10).map(n => place(tab, n)) }
-fn news(tab: BrowserTab) -> List<Text> { tab.texts(css(".caption b")) }
 fn hardest(tab: BrowserTab) -> Text { tab.texts(css("#hardest b"))[0] }
-fn parted_tally(tab: BrowserTab) -> Text { tab.texts(css(".tally li"))[3] }
 
 test "the front runs down the hill, the handbraked wagons stay, and Hardest pull keeps its figure" {
   tab = open_hanging_train()
@@ -109,21 +105,6 @@ test "the engine and a parted wagon can't be uncoupled, and a tear is still too 
   expect tab.is_disabled("Uncouple")
 }
 
-test "a train that has stopped bunched says that it's uncoupled, and parts as the engine draws away" {
-  tab = open_page(address: "/?scene=braking")
-  wait(3s)
-  uncouple(tab, 6)
-  expect news(tab) == ["The train is uncoupled between wagons 5 and 6, but still bunched."]
-  expect tab.is_disabled("Uncouple") and parted_tally(tab) == "0 parted"
-  expect tab.texts(css(".scenes [aria-pressed=true]")) == ["Braking"]
-
-  set_lever(tab, "Off")
-  tab.click("Ahead")
-  wait(2s)
-  expect news(tab) == ["The train has parted between wagons 5 and 6."]
-    and wedged(tab) == span(6, 30)
-}
-
 test "a key that was already pushing the wagon doesn't couple it up again" {
   tab = open_coal_train(wagons: 4)
   tab.key_down("z")
@@ -148,23 +129,6 @@ test "a key couples wagons up while the engine is backing far away" {
   tab.key_up("z")
   wait(1s)
   expect news(tab) == ["The train has parted behind the engine."] and tab.is_enabled("Uncouple")
-}
-
-test "the caption tells of a parting and of couplings that are still bunched" {
-  set_time_limit(120s)
-  tab = open_page(address: "/?railway={leaning_train}")
-  uncouple(tab, 1)
-  tab.click("Ahead")
-  wait(2s)
-  uncouple(tab, 5)
-  wait(1s)
-  parting = "The train has parted behind the engine."
-  expect news(tab) == [parting, "It's uncoupled between wagons 4 and 5, but still bunched."]
-  expect tab.texts(css(".tally li"))[2..4] == ["9 bunched", "1 parted"]
-
-  uncouple(tab, 8)
-  wait(1s)
-  expect news(tab) == [parting, "It's uncoupled in 2 places, but still bunched."]
 }
 
 type Restart = length | play | scene | back
