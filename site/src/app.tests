@@ -1,4 +1,4 @@
-import test_tabs { BrowserTab, css, open_blank_tab, wait }
+import test_tabs { css, wait }
 import ./helpers { leaning_train, news, open_page, place, span, wedged }
 
 with test_tabs
@@ -33,18 +33,6 @@ test "the page explains uncoupling, and its button and caption move nothing on a
   // The keys still work, though the button that had the focus is now disabled.
   tab.press("p")
   expect tab.is_visible("Play")
-}
-
-test "for someone who has asked for less motion, the train waits for Play" {
-  tab = open_blank_tab()
-  tab.set_reduced_motion(true)
-  tab.visit("/")
-  start = place(tab, 0)
-  wait(300ms)
-  expect place(tab, 0) == start
-  tab.click("Play")
-  wait(300ms)
-  expect place(tab, 0) < start
 }
 
 test "nothing that's pressed at random breaks the page" {

@@ -1,5 +1,8 @@
-import test_tabs { css, wait }
-import ./helpers { loads_in_address, news, open_coal_train, open_heavy_tail_at_rest, open_page, settings }
+import test_tabs { BrowserTab, css, role, wait }
+import ./helpers {
+  loads_in_address, news, open_coal_train, open_heavy_tail_at_rest, open_page, parted_tally,
+  set_lever, settings, wedged,
+}
 
 with test_tabs
 
@@ -62,4 +65,57 @@ test "keeping a change in the address doesn't set the train up again" {
   tab.press_in("Height of post 2", "up")
   wait(200ms)
   expect tab.texts(css("#hardest b")) == ["too hard"] and tab.is_focused("Height of post 2")
+}
+
+test "each scene brings its own train and caption, whatever was chosen before" {
+  tab = open_heavy_tail_at_rest()
+  for (title, wagons, words) in [
+    ("Starting freight", 60, "one at a time"),
+    ("Run-in", 24, "slack runs in"),
+    ("Braking", 30, "The air reaches"),
+  ] {
+    tab.click(title)
+    wait(200ms)
+    expect tab.count(css("#overview .mark")) == wagons and tab.has_text(role(:status), words)
+    expect tab.texts(css(".scenes [aria-pressed=true]")) == [title]
+    tab.type("Chosen wagon", "{wagons}")
+  }
+}
+
+// The ways to stand a train back at its start.
+type Restart = reset | length | play | scene | reload | back
+
+fn restart(tab: BrowserTab, how: Restart) {
+  match how {
+    :reset => tab.click("Reset")
+    :length => tab.type("Wagons", "{tab.count(css(".tiles button")) + 1}")
+    :play => tab.type("Free play", "3")
+    :scene => tab.click("Run-in")
+    :reload => tab.reload()
+    :back => tab.back()
+  }
+}
+
+test "whatever stands the train back at its start releases the lever and the air" {
+  set_time_limit(120s)
+  tab = open_coal_train(wagons: 12)
+  tab.press_in("Height of post 2", "up")
+  set_lever(tab, "Train")
+  wait(400ms)
+  expect 3 < wedged(tab).size < 12
+  restart(tab, each(Restart.all))
+  for _ in 0..3 {
+    expect settings(tab) == ["Off", "Off"] and wedged(tab) == []
+    wait(100ms)
+  }
+}
+
+test "whatever stands the train back at its start makes it whole" {
+  set_time_limit(120s)
+  tab = open_coal_train(wagons: 4)
+  tab.click("Handbrake")
+  tab.click("Uncouple")
+  expect parted_tally(tab) == "1 parted" and tab.is_visible("Wagon 3: coal, handbrake set")
+  restart(tab, each(Restart.all))
+  expect news(tab) == [] and not tab.is_disabled("Uncouple")
 }

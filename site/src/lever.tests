@@ -48,27 +48,3 @@ test "the air keeps the railway's time under Pause and Slow" {
   expect 350 < time_on(tab) - start < 450
   expect wedged(tab) == span(0, (time_on(tab) - start) / 50)
 }
-
-type Restart = reset | length | play | scene | reload | back
-
-test "whatever stands the train back at its start releases the lever and the air" {
-  set_time_limit(120s)
-  tab = open_coal_train(wagons: 12)
-  tab.press_in("Height of post 2", "up")
-  set_lever(tab, "Train")
-  wait(400ms)
-  expect 3 < wedged(tab).size < 12
-  match each(Restart.all) {
-    :reset => tab.click("Reset")
-    :length => tab.type("Wagons", "13")
-    :play => tab.type("Free play", "3")
-    :scene => tab.click("Run-in")
-    :reload => tab.reload()
-    :back => tab.back()
-  }
-
-  for _ in 0..3 {
-    expect settings(tab) == ["Off", "Off"] and wedged(tab) == []
-    wait(100ms)
-  }
-}

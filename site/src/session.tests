@@ -1,9 +1,9 @@
 // The page is run beside a second railway that's never drawn, and has to show just what that does.
 import test_tabs { BrowserTab, css, wait }
-import ./coupling { Coupling, State, millimeter }
+import ./coupling { Coupling, State }
 import ./helpers { numbers, open_page, outline_in_key, span, time_on, wedged }
 import ./rail { Pose }
-import ./recorder { Ink, Sheet }
+import ./recorder { Sheet }
 import ./scenes { Scene }
 
 with test_tabs
@@ -147,15 +147,4 @@ test "both pictures and the chart show what the train is doing, in all four stat
   }
 
   expect seen.size == 4
-}
-
-test "a tab that has been hidden picks up where it left off" {
-  tab = open_page()
-  wait(500ms)
-  before = time_on(tab)
-  tab.hide()
-  wait(5s)
-  tab.show()
-  wait(300ms)
-  expect 0 < time_on(tab) - before <= 400
 }

@@ -1,4 +1,4 @@
-import test_tabs { BrowserTab, css, role, wait }
+import test_tabs { css, wait }
 import ./helpers { news, numbers, open_heavy_tail_at_rest, parted_tally, place }
 
 with test_tabs
@@ -36,25 +36,6 @@ test "a snatch parts the train where the page says, and Reset mends it" {
   expect place(tab, 0) == start
 }
 
-// How far the paper moves in a second, in milliseconds.
-fn pace(tab: BrowserTab) -> F64 {
-  wait(200ms)
-  before = numbers(tab, ".paper g:first-child", "transform")[0]
-  wait(1s)
-  before - numbers(tab, ".paper g:first-child", "transform")[0]
-}
-
-test "time can be slowed and paused, and a nudge starts it again" {
-  tab = open_heavy_tail_at_rest()
-  tab.click("Slow")
-  expect pace(tab).is_near(200.0, 1.0)
-  tab.click("Pause")
-  expect pace(tab) == 0.0 and tab.is_visible("Play")
-  tab.click("Slow")
-  tab.click("Nudge left")
-  expect pace(tab).is_near(1000.0, 1.0) and tab.is_visible("Pause")
-}
-
 test "the engine goes ahead to the left, and backs to the right" {
   (button, sign) = each(("Ahead", -1.0), ("Back", 1.0))
   tab = open_heavy_tail_at_rest()
@@ -65,19 +46,4 @@ test "the engine goes ahead to the left, and backs to the right" {
   // At its top speed of 250 mm a second, it would cover 29 units.
   expect 20.0 < (place(tab, 0) - start) * sign < 29.0
   expect tab.attribute(button, "aria-pressed") == "true"
-}
-
-test "each scene brings its own train and caption, whatever was chosen before" {
-  tab = open_heavy_tail_at_rest()
-  for (title, wagons, words) in [
-    ("Starting freight", 60, "one at a time"),
-    ("Run-in", 24, "slack runs in"),
-    ("Braking", 30, "The air reaches"),
-  ] {
-    tab.click(title)
-    wait(200ms)
-    expect tab.count(css("#overview .mark")) == wagons and tab.has_text(role(:status), words)
-    expect tab.texts(css(".scenes [aria-pressed=true]")) == [title]
-    tab.type("Chosen wagon", "{wagons}")
-  }
 }

@@ -130,20 +130,3 @@ test "a key couples wagons up while the engine is backing far away" {
   wait(1s)
   expect news(tab) == ["The train has parted behind the engine."] and tab.is_enabled("Uncouple")
 }
-
-type Restart = length | play | scene | back
-
-test "whatever else stands the train back at its start makes it whole too" {
-  tab = open_coal_train(wagons: 4)
-  tab.click("Handbrake")
-  tab.click("Uncouple")
-  expect parted_tally(tab) == "1 parted" and tab.is_visible("Wagon 3: coal, handbrake set")
-  match each(Restart.all) {
-    :length => tab.type("Wagons", "5")
-    :play => tab.type("Free play", "3")
-    :scene => tab.click("Run-in")
-    :back => tab.back()
-  }
-
-  expect news(tab) == [] and not tab.is_disabled("Uncouple")
-}
