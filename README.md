@@ -193,10 +193,14 @@ and in as many places as you like.
 
 | In site/src | Files |
 |-|-|
-| The rules, with no vars or views | coupling, track, vehicle, train, pipe, recorder, railway, scenes, link |
+| The rules, with no vars or views | coupling, track, vehicle, train (whose parts are motion and latches), pipe, recorder, railway, scenes, link |
 | Geometry | rail, camera, grip, plan |
-| State | session, address, screen, keys, sound, sharing |
-| Views | app, closeup, scenery, stock, overview, posts, mark, band, chart, toolbar, yard, guide |
+| State | session, layouts, address, history, frames, playback, holding, gaze, screen, keys, sound, sharing |
+| Views | app, caption, closeup, scenery, stock, overview, posts, picking, mark, band, chart, toolbar, yard, guide |
+
+Start with session.stet, which has the railway that's on the page. The tests are filed by subject, and
+share helpers.tests. Those in brakes.tests, uncoupling.tests and energy.tests run whole trains with no
+page, and lever.tests, handbrakes.tests and uncouple_button.tests work those controls on the page.
 
 The page uses Stet's look, icons, toasts and shortcuts. It leaves out these parts:
 
