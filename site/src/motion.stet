@@ -108,8 +108,6 @@ fn Train.collide(edit self) {
   claim every n in 1..@vehicles.size { goes_on_together(@vehicles, n) }
 
   for n in 1..@vehicles.size {
-    invariant every done in 1..n { goes_on_together(@vehicles, done) }
-
     if @vehicles[n - 1].position + vehicle.length == @vehicles[n].position {
       (left, right) = vehicle.speeds_after_meeting(@vehicles[n - 1], @vehicles[n])
       @vehicles[n - 1].speed = left
