@@ -25,9 +25,9 @@ of the page.
 
 ## What is proved, and what is only tested
 
-The compiler **proves** the rules of the train itself, for every input. Wagons keep their order. A
-coupling is exactly one of stretched, slack, bunched or parted, passes no force within its free play,
-and tears at over 6 N. A brake only ever resists, and uncoupling moves nothing.
+The compiler **proves** the main rules of the train itself, for every input. Wagons keep their order.
+A coupling is exactly one of stretched, slack, bunched or parted, passes no force within its free
+play, and tears at over 6 N. A brake only ever resists, and uncoupling moves nothing.
 
 All that you see and press is **only tested**. So is the way that a whole train behaves over time,
 such as that it gains no energy. No proof says which way or how hard the engine or a hand drives, what
@@ -45,12 +45,14 @@ Each rule says whether it's proved or only tested. The proofs are about calls th
 of a wagon or a coupling is checked at run time, as is any sum or index that the compiler couldn't
 prove safe.
 
+The model takes a step each millisecond, in whole numbers. The rules about the throttle's shutting
+off, the air's travel and the brakes that the train feels are proved for a run of one millisecond. The
+page runs many at a time, and it's only tested that each of those takes one step, which the chart's
+recorder is then shown.
+
 ### Motion
 
-The model takes a step each millisecond, in whole numbers, and gravity is about a twelfth of the
-Earth's. The rules about the throttle's shutting off, the air's travel and the brakes that the train
-feels are proved for a run of one millisecond. The page runs many at a time, and it's only tested that
-each of those takes one step, which the chart's recorder is then shown.
+Gravity is about a twelfth of the Earth's, and wagons that squeeze a coupling flat hit each other.
 
 - *Proved.* Each wagon is wholly behind the one ahead, whatever is done to the train, and the wagons
   always carry the loads that they were given, in the same order.
@@ -115,8 +117,8 @@ and in as many places as you like.
   rounding. Off the buffer stops, a standing vehicle stays still until the other forces overcome its
   brake and friction.
 - *Proved.* The engine's brake, of 1 N, is on just when the lever is at Engine or Train. A wagon has its
-  handbrake on, of 0.3 N, if that's set. Otherwise it has its air brake on, of 0.1 N, just when the air
-  has reached it. The train feels just those brakes, and time never moves the lever or a handbrake.
+  handbrake on, of 0.3 N, as soon as that's set. Otherwise it has its air brake on, of 0.1 N, just when
+  the air has reached it. The train feels just those brakes, and time never moves the lever or a handbrake.
 - *Partly proved.* A wagon's air brake will be on in 50 ms of the railway's time just if the coupling
   ahead is torn or uncoupled now, or the air has reached the wagon ahead, or it's wagon 1 and the lever
   is at Train. So the air goes past a handbrake, a release travels too, and a break in the train brakes
@@ -157,9 +159,12 @@ and in as many places as you like.
   red for a pull and blue for a push, and a thin dark line if the wagon of that number was braked in any
   part of it.
 - *Proved.* The recorder's hardest pull and push are the greatest that it has been shown. It notes a
-  tear just when it has been shown a torn coupling, so Hardest pull keeps its figure after Uncouple.
+  tear just when it has been shown a torn coupling, and never for an uncoupled one. That the chart's
+  Hardest pull therefore keeps its figure after Uncouple is only tested.
 - *Tested.* The caption tells of the couplings that have parted, and of those that are uncoupled but
   still bunched, with the place of one or the count of several. It keeps its height from 320 px wide.
+- *Tested.* Hold Z or C to drag the chosen wagon, and X to hold it back. V, B and N move the brake lever,
+  H works the handbrake, and U uncouples.
 - *Tested.* Apart from the faults below, dragging, the buttons and the keys do what the page says, and a
   drag that's interrupted lets go. Slow helps you to follow a jolt, and Sound plays most bangs.
 
@@ -170,7 +175,8 @@ and in as many places as you like.
 - *Tested.* A link whose track is too steep is eased to fit, and a capital letter in its loads is a wagon
   with its handbrake set.
 - *Tested.* Back and Forward undo and redo a step, and stand the train back at its start. A step is a
-  scene, a change, a sweep over the tiles, or a run of key presses on one knob or slider.
+  scene, a change, a sweep over the tiles, or a run of key presses on one knob or slider. Changes of
+  load from the keyboard can run together, which is a fault below.
 - *Tested.* A drag of a knob or a slider is one step, together with any other change that's made before
   the last finger leaves them.
 
