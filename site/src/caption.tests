@@ -1,5 +1,8 @@
 import test_tabs { BrowserTab, css, wait }
-import ./helpers { leaning_train, news, open_heavy_tail_at_rest, open_page, parted_tally, set_lever, span, uncouple, wedged }
+import ./helpers {
+  leaning_train, news, open_heavy_tail_at_rest, open_page, parted_tally, set_lever, span, uncouple,
+  wedged,
+}
 
 with test_tabs
 

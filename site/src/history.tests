@@ -1,5 +1,8 @@
 import test_tabs { BrowserTab, css, wait }
-import ./helpers { framed, loads_in_address, open_coal_train, open_heavy_tail_at_rest, open_page, open_touch_screen, post_height, span, tile }
+import ./helpers {
+  framed, loads_in_address, open_coal_train, open_heavy_tail_at_rest, open_page, open_touch_screen,
+  post_height, span, tile,
+}
 
 with test_tabs
 

@@ -1,5 +1,7 @@
 import test_tabs { BrowserTab, css, role, wait }
-import ./helpers { hanging_train, numbers, open_heavy_tail_at_rest, open_touch_screen, post_height, span }
+import ./helpers {
+  hanging_train, numbers, open_heavy_tail_at_rest, open_touch_screen, post_height, span,
+}
 
 with test_tabs
 
